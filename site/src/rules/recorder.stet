@@ -1,0 +1,102 @@
+// A satellite's recorder, which holds each picture until the ground has all of it.
+import ./fleet { Picture }
+import ./pieces { Pieces, Run, is_exact_request }
+
+pub data Download { picture: Picture, pieces: Pieces }
+pub data Request { picture: Picture, runs: List<Run> }
+
+pub fn Download.size(self) -> Size { @picture.size() }
+
+pub type Recorder {
+  pub readonly capacity: Size,
+  // These are the files on board, in the order that they will be sent.
+  pub readonly queue: List<Download> = [],
+  pub readonly cleared: List<Download> = [],
+  // These pictures were taken when there was no room for them.
+  pub readonly lost: List<Picture> = [],
+  pub readonly taken: List<Picture> = [],
+}
+  // A file is cleared for deletion only after every piece is on the ground.
+  claim every file in @cleared {
+    every piece in file.pieces.states { piece == :received }
+  }
+  claim every file in @cleared { file.pieces.states.size == file.size() }
+  claim every file in @queue { file.pieces.states.size == file.size() }
+  // No picture vanishes, and none is counted twice.
+  claim is_permutation(
+    @taken,
+    @queue.map(file => file.picture) + @cleared.map(file => file.picture) + @lost,
+  )
+  claim @queue.sum(file => file.size()) <= @capacity
+
+pub fn Recorder.new(capacity: Size) -> Recorder { Recorder { capacity } }
+
+pub fn Recorder.used(self) -> Int { @queue.sum(file => file.size()) }
+
+// Returns false if the recorder overflows. The new picture is then lost, and the old ones are kept.
+pub fn Recorder.store(edit self, picture: Picture) -> Bool {
+  claim result == (old @used() + picture.size() <= @capacity)
+  claim if result { @lost == old @lost } else { @queue == old @queue }
+  claim @cleared == old @cleared
+
+  has_room = @used() + picture.size() <= @capacity
+  @taken.push(picture)
+  if has_room {
+    @queue.push(Download { picture, pieces: Pieces(picture.size()) })
+  } else {
+    @lost.push(picture)
+  }
+
+  has_room
+}
+
+// Returns the place in the queue of the first file that has a piece to send.
+pub fn Recorder.next_to_send(self) -> Size? {
+  @queue.find_where(file => file.pieces.next_to_send() is not none)
+}
+
+// Sends one piece, and returns the id of the picture that it belongs to.
+pub fn Recorder.send(edit self, is_heard: Bool) -> Int? {
+  at = try @next_to_send()
+  @queue[at].pieces.send(is_heard)
+  @queue[at].picture.id
+}
+
+// Makes a repeat request for the first file that needs one.
+pub fn Recorder.request_repeat(edit self) -> Request? {
+  claim (result is none) == every file in old @queue { not file.pieces.needs_request() }
+  claim if result is some(request) {
+    any file in @queue {
+      file.picture == request.picture and is_exact_request(request.runs, file.pieces)
+    }
+  }
+
+  at = try @queue.find_where(file => file.pieces.needs_request())
+  runs = try @queue[at].pieces.request_repeat()
+  Request { picture: @queue[at].picture, runs }
+}
+
+// Clears the first file that is whole on the ground, which frees its room.
+pub fn Recorder.clear_finished(edit self) -> Picture? {
+  claim (result is none) == every file in old @queue { not file.pieces.is_complete() }
+
+  // The only copy of a piece is never deleted.
+  claim every file in old @queue { file.pieces.is_complete() or @queue.has(file) }
+
+  at = try @queue.find_where(file => file.pieces.is_complete())
+  file = @queue.remove(at)
+  @cleared.push(file)
+  file.picture
+}
+
+// Moves a file to just before another, or to the end. Nothing moves if either has been cleared.
+pub fn Recorder.reorder(edit self, id: Int, before: Int?) {
+  claim is_permutation(@queue, old @queue)
+
+  from = @place_of(id) else return
+  gap = if before is some(other) { @place_of(other) else return } else { @queue.size }
+  file = @queue.remove(from)
+  @queue.insert(if gap > from { gap - 1 } else { gap }, file)
+}
+
+fn Recorder.place_of(self, id: Int) -> Size? { @queue.find_where(file => file.picture.id == id) }

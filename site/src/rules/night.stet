@@ -1,0 +1,99 @@
+// All that a night holds which the operator can't change. It follows from the night's number.
+import random { Rng }
+import ./fleet { Format, Picture, Satellite }
+import ./pass { Pass }
+import ./signal { Percent, Shower }
+import ./subjects
+import ./ticks { per_minute }
+
+pub const length = 6 * ticks.per_hour
+
+pub data Night {
+  number: Int,
+  // These two are in order of time, and an id is a place in its list.
+  passes: List<Pass>,
+  pictures: List<Picture>,
+  showers: List<Shower>,
+}
+
+pub fn Night.new(number: Int) -> Night {
+  var rng = random.new(number)
+  passes = make_passes(edit rng)
+  Night {
+    number,
+    pictures: make_pictures(edit rng),
+    showers: make_showers(edit rng, passes),
+    passes,
+  }
+}
+
+pub fn Night.rain_at(self, tick: Int) -> Percent {
+  min(@showers.sum(shower => shower.rain_at(tick)), 100)
+}
+
+pub fn Night.quality(self, pass: Pass, tick: Int) -> Percent {
+  aim = pass.aim_at(tick) else return 0
+  signal.quality(aim.elevation, @rain_at(tick))
+}
+
+// The satellites begin in two bunches, this many minutes into the night, so that passes overlap.
+const first_rises = [1, 7, 13, 44, 49]
+
+fn make_passes(edit rng: Rng) -> List<Pass> {
+  var order: List<Satellite> = Satellite.all, passes = List<Pass>()
+  rng.shuffle(edit order)
+  for place, satellite in order {
+    first = first_rises[place] * per_minute + rng.below(per_minute)
+    var heading = 360.0 * rng.float()
+    for rises in first..length - 12 * per_minute by satellite.orbit_minutes * per_minute {
+      track = pass.track(22.0 + 46.0 * rng.float(), heading, rng.chance(0.5))
+      passes.push(Pass { id: 0, satellite, rises, track })
+      heading += 24.0
+    }
+  }
+
+  passes.sort_by(each_pass => each_pass.rises)
+  for id in 0..passes.size { passes[id].id = id }
+  passes
+}
+
+fn make_pictures(edit rng: Rng) -> List<Picture> {
+  var pictures = List<Picture>()
+  for satellite in Satellite.all { pictures.append(pictures_by(satellite, edit rng)) }
+  pictures.sort_by(picture => picture.taken_at)
+  for id in 0..pictures.size { pictures[id].id = id }
+  pictures
+}
+
+// A satellite starts the night with one picture of each format, and then keeps taking more.
+fn pictures_by(satellite: Satellite, edit rng: Rng) -> List<Picture> {
+  var titles = subjects.titles(satellite), pictures = List<Picture>(), taken_at = 0
+  var backlog: List<Format> = Format.all
+  rng.shuffle(edit titles)
+  rng.shuffle(edit backlog)
+  for title in titles {
+    if backlog.is_empty() { taken_at += rng.between(30 * per_minute, 55 * per_minute) }
+    if taken_at >= length { break }
+    format = backlog.pop() else Format.all[rng.below(Format.all.size)]
+    stars = [1, 1, 1, 2, 2, 3][rng.below(6)]
+    pictures.push(Picture { id: 0, satellite, title, format, stars, taken_at })
+  }
+
+  pictures
+}
+
+// Each third of the night has a shower, which falls on one of its passes.
+fn make_showers(edit rng: Rng, passes: [Pass]) -> List<Shower> {
+  var showers = List<Shower>()
+  for third in 0..3 {
+    middle = passes[third * passes.size / 3 + 2 + rng.below(3)].rises
+    half = rng.between(14 * per_minute, 26 * per_minute)
+    showers.push(Shower {
+      from: max(middle - half, 0),
+      until: middle + half,
+      heaviest: rng.between(45, 95),
+    })
+  }
+
+  showers
+}

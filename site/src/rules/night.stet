@@ -1,7 +1,7 @@
 // All that a night holds which the operator can't change. It follows from the night's number.
 import random { Rng }
 import ./fleet { Format, Picture, Satellite }
-import ./pass { Pass }
+import ./orbit { Pass }
 import ./signal { Percent, Shower }
 import ./subjects
 import ./ticks { per_minute }
@@ -14,6 +14,8 @@ pub data Night {
   passes: List<Pass>,
   pictures: List<Picture>,
   showers: List<Shower>,
+  // A piece gets through if the signal is above the noise. This list repeats through the night.
+  noise: List<Int>,
 }
 
 pub fn Night.new(number: Int) -> Night {
@@ -24,6 +26,7 @@ pub fn Night.new(number: Int) -> Night {
     pictures: make_pictures(edit rng),
     showers: make_showers(edit rng, passes),
     passes,
+    noise: List.filled_by(1009, _ => rng.below(100)),
   }
 }
 
@@ -36,6 +39,11 @@ pub fn Night.quality(self, pass: Pass, tick: Int) -> Percent {
   signal.quality(aim.elevation, @rain_at(tick))
 }
 
+// The noise depends on the moment alone, so an order never changes the luck of a later pass.
+pub fn Night.gets_through(self, pass: Pass, tick: Int, slot: Int) -> Bool {
+  @quality(pass, tick) > @noise[(tick * signal.pieces_per_tick + slot) % @noise.size]
+}
+
 // The satellites begin in two bunches, this many minutes into the night, so that passes overlap.
 const first_rises = [1, 7, 13, 44, 49]
 
@@ -46,7 +54,7 @@ fn make_passes(edit rng: Rng) -> List<Pass> {
     first = first_rises[place] * per_minute + rng.below(per_minute)
     var heading = 360.0 * rng.float()
     for rises in first..length - 12 * per_minute by satellite.orbit_minutes * per_minute {
-      track = pass.track(22.0 + 46.0 * rng.float(), heading, rng.chance(0.5))
+      track = orbit.track(22.0 + 46.0 * rng.float(), heading, rng.chance(0.5))
       passes.push(Pass { id: 0, satellite, rises, track })
       heading += 24.0
     }

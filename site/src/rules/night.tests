@@ -2,7 +2,7 @@ expect Night(1) == Night(1) and Night(1).passes != Night(2).passes
 
 test "every night has overlaps, and passes that the dish can keep up with" {
   night = Night(each(1..=20))
-  expect pass.groups_of(night.passes).any(group => group.passes.size > 1)
+  expect orbit.groups_of(night.passes).any(group => group.passes.size > 1)
   for id, one in night.passes {
     expect one.id == id and one.sets() <= length
     for at in 1..one.track.size {
@@ -26,6 +26,6 @@ test "showers that overlap add up, to a limit" {
     Shower { from: 0, until: 20, heaviest: 60 },
     Shower { from: 0, until: 20, heaviest: 60 },
   ]
-  night = Night { number: 1, passes: [], pictures: [], showers }
+  night = Night { number: 1, passes: [], pictures: [], showers, noise: [0] }
   expect [0, 5, 10].map(tick => night.rain_at(tick)) == [0, 90, 100]
 }

@@ -6,6 +6,7 @@ pub data Download { picture: Picture, pieces: Pieces }
 pub data Request { picture: Picture, runs: List<Run> }
 
 pub fn Download.size(self) -> Size { @picture.size() }
+pub fn Download.received(self) -> Int { @pieces.count(:received) }
 
 pub type Recorder {
   pub readonly capacity: Size,
@@ -33,11 +34,16 @@ pub fn Recorder.new(capacity: Size) -> Recorder { Recorder { capacity } }
 
 pub fn Recorder.used(self) -> Int { @queue.sum(file => file.size()) }
 
+// Returns how many pieces the ground has had from this recorder.
+pub spec fn Recorder.on_the_ground(self) -> Int {
+  @queue.sum(file => file.received()) + @cleared.sum(file => file.received())
+}
+
 // Returns false if the recorder overflows. The new picture is then lost, and the old ones are kept.
 pub fn Recorder.store(edit self, picture: Picture) -> Bool {
   claim result == (old @used() + picture.size() <= @capacity)
   claim if result { @lost == old @lost } else { @queue == old @queue }
-  claim @cleared == old @cleared
+  claim @on_the_ground() == old @on_the_ground()
 
   has_room = @used() + picture.size() <= @capacity
   @taken.push(picture)
@@ -57,6 +63,8 @@ pub fn Recorder.next_to_send(self) -> Size? {
 
 // Sends one piece, and returns the id of the picture that it belongs to.
 pub fn Recorder.send(edit self, is_heard: Bool) -> Int? {
+  claim is_heard or @on_the_ground() == old @on_the_ground()
+
   at = try @next_to_send()
   @queue[at].pieces.send(is_heard)
   @queue[at].picture.id
@@ -64,6 +72,7 @@ pub fn Recorder.send(edit self, is_heard: Bool) -> Int? {
 
 // Makes a repeat request for the first file that needs one.
 pub fn Recorder.request_repeat(edit self) -> Request? {
+  claim @on_the_ground() == old @on_the_ground()
   claim (result is none) == every file in old @queue { not file.pieces.needs_request() }
   claim if result is some(request) {
     any file in @queue {
@@ -78,6 +87,7 @@ pub fn Recorder.request_repeat(edit self) -> Request? {
 
 // Clears the first file that is whole on the ground, which frees its room.
 pub fn Recorder.clear_finished(edit self) -> Picture? {
+  claim @on_the_ground() == old @on_the_ground()
   claim (result is none) == every file in old @queue { not file.pieces.is_complete() }
 
   // The only copy of a piece is never deleted.

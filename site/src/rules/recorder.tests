@@ -1,8 +1,4 @@
-import ./fleet { Format }
-
-fn picture(id: Int, format: Format = :small) -> Picture {
-  Picture { id, satellite: :petrel, title: "Picture {id}", format, stars: 1, taken_at: 0 }
-}
+import ./samples { picture }
 
 fn holding(count: Int) -> Recorder {
   var recorder = Recorder(96)

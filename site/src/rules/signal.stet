@@ -1,6 +1,8 @@
 // How well a satellite can be heard.
 import ./aim { Elevation, degree }
 
+pub const pieces_per_tick = 2
+
 pub type Percent = Int where 0 <= it <= 100
 
 // A shower builds up to its heaviest halfway through, and then eases off.

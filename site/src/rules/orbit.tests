@@ -1,3 +1,5 @@
+import ./samples { lasting }
+
 test "a northbound pass on the right rises in the south, peaks in the east and sets in the north" {
   aims = track(60.0, 0.0, true)
   expect aims[aims.size / 2] == Aim { azimuth: 900, elevation: 600 }
@@ -7,15 +9,6 @@ test "a northbound pass on the right rises in the south, peaks in the east and s
 
 test "a low pass is shorter than a high one" {
   expect track(20.0, 0.0, false).size < track(60.0, 0.0, false).size
-}
-
-fn lasting(id: Int, rises: Int, sets: Int) -> Pass {
-  Pass {
-    id,
-    satellite: :floe,
-    rises,
-    track: List.filled(sets - rises, Aim { azimuth: 0, elevation: 100 }),
-  }
 }
 
 test "passes are grouped while they overlap, even through a long one" {

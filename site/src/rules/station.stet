@@ -1,0 +1,125 @@
+// The whole station, moved on one tick at a time.
+import ./dish { Dish, Target }
+import ./fleet { Picture, Satellite }
+import ./night { Night }
+import ./orbit { Pass }
+import ./plan { Plan }
+import ./recorder { Recorder, Request }
+import ./signal
+import ./ticks
+
+pub type Order = give(pass: Int) | reorder(satellite: Satellite, id: Int, before: Int?) | jam | free
+
+pub type Event =
+  | stored(Picture)
+  | lost(Picture)
+  | requested(Request)
+  | cleared(Picture)
+  | ordered(Order)
+
+pub data Entry { tick: Int, event: Event }
+
+pub type Station {
+  pub readonly dish: Dish = Dish(),
+  pub readonly plan: Plan = Plan(),
+  pub readonly is_jammed: Bool = false,
+  pub readonly recorders: List<Recorder>,
+  pub readonly journal: List<Entry> = [],
+  // This is the id of the pass whose satellite is transmitting.
+  pub readonly sender: Int? = none,
+  // This is the id of the picture that the latest piece belonged to.
+  pub readonly last_sent: Int? = none,
+  pictures_taken: Int = 0,
+}
+  claim @recorders.size == Satellite.all.size
+
+pub fn Station.new() -> Station {
+  Station { recorders: Satellite.all.map(satellite => Recorder(satellite.capacity)) }
+}
+
+// Returns how many ticks have been played, which is also the number of the next one.
+pub fn Station.now(self) -> Int { @dish.current.until }
+pub fn Station.recorder(self, satellite: Satellite) -> read Recorder { @recorders[Int(satellite)] }
+
+spec fn Station.received_from(self, satellite: Satellite) -> Int {
+  @recorder(satellite).on_the_ground()
+}
+
+pub fn Station.obey(edit self, order: Order) {
+  match order {
+    :give(pass) => @plan.give(pass)
+    :reorder(satellite, id, before) => @recorders[Int(satellite)].reorder(id, before)
+    :jam => @is_jammed = true
+    :free => @is_jammed = false
+  }
+
+  @journal.push(Entry { tick: @now(), event: :ordered(order) })
+}
+
+pub fn Station.run_until(edit self, night: Night, tick: Int) {
+  while @now() < tick { @step(night) }
+}
+
+pub fn Station.step(edit self, night: Night) {
+  // Nothing reaches the ground from any satellite but the one that the dish is serving.
+  claim every satellite: Satellite {
+    @dish.activity() == :serving(satellite)
+      or @received_from(satellite) == old @received_from(satellite)
+  }
+
+  tick = @now()
+  @take_pictures(night.pictures, tick)
+  goal = @plan.goal(night.passes, tick)
+  @dish.step(goal.map(id => target_of(night.passes[id], tick)), @is_jammed)
+  @sender = match @dish.activity() {
+    :serving(_) => goal
+    // A jammed dish can't tell the satellite to stop, so it goes on sending to nobody.
+    :jammed if @sender is some(id) and night.passes[id].is_up(tick) => id
+    else => none
+  }
+
+  if @sender is some(id) { @listen(night, night.passes[id], tick) }
+}
+
+fn target_of(pass: Pass, tick: Int) -> Target {
+  Target {
+    satellite: pass.satellite,
+    aim: pass.aim_at(tick) else pass.track[0],
+    is_up: pass.is_up(tick),
+  }
+}
+
+fn Station.take_pictures(edit self, pictures: [Picture], tick: Int) {
+  claim every satellite: Satellite { @received_from(satellite) == old @received_from(satellite) }
+
+  while pictures.get(@pictures_taken) is some(picture) and picture.taken_at <= tick {
+    has_room = @recorders[Int(picture.satellite)].store(picture)
+    @journal.push(Entry { tick, event: if has_room { :stored(picture) } else { :lost(picture) } })
+    @pictures_taken += 1
+  }
+}
+
+fn Station.listen(edit self, night: Night, pass: Pass, tick: Int) {
+  claim @dish == old @dish
+  claim every satellite: Satellite {
+    @dish.activity() == :serving(satellite)
+      or @received_from(satellite) == old @received_from(satellite)
+  }
+
+  is_served = @dish.activity() == :serving(pass.satellite)
+  edit recorder = @recorders[Int(pass.satellite)]
+
+  // Repeat requests go up when a contact begins, and once a minute after that.
+  if is_served and (tick - @dish.current.from) % ticks.per_minute == 0 {
+    while recorder.request_repeat() is some(request) {
+      @journal.push(Entry { tick, event: :requested(request) })
+    }
+  }
+
+  for slot in 0..signal.pieces_per_tick {
+    @last_sent = recorder.send(is_served and night.gets_through(pass, tick, slot)) else break
+    if recorder.clear_finished() is some(picture) {
+      @journal.push(Entry { tick, event: :cleared(picture) })
+    }
+  }
+}

@@ -1,0 +1,72 @@
+import ./pieces { describe_runs }
+import ./samples { lasting, picture }
+
+// Petrel is up in the north from tick 30 to 70, and Ember in the east from 40 to 100.
+fn two_passes(noise: List<Int> = [0]) -> Night {
+  Night {
+    number: 1,
+    passes: [lasting(0, 30, 70), lasting(1, 40, 100, satellite: :ember, azimuth: 90)],
+    pictures: [picture(0), picture(1), picture(2, satellite: :ember)],
+    showers: [],
+    noise,
+  }
+}
+
+fn play(night: Night, orders: [(Int, Order)]) -> Station {
+  var station = Station()
+  for (tick, order) in orders {
+    station.run_until(night, tick)
+    station.obey(order)
+  }
+
+  station.run_until(night, 120)
+  station
+}
+
+fn story(station: Station) -> List<Text> {
+  station.journal.filter_map(entry => match entry.event {
+    :requested(request) =>
+      some("{entry.tick}: repeat {describe_runs(request.runs)} of {request.picture.id}")
+    :cleared(cleared) => some("{entry.tick}: clear {cleared.id}")
+    else => none
+  })
+}
+
+test "the first to rise keeps the dish, and the next waits for it to turn" {
+  // A file takes 12 ticks. So does the turn, which is nine ticks of moving and three more to
+  // settle.
+  expect story(play(two_passes(), [])) == ["41: clear 0", "53: clear 1", "93: clear 2"]
+}
+
+test "a pass that is given away leaves the first satellite's file unfinished and on board" {
+  station = play(two_passes(), [(0, :give(1))])
+  expect story(station) == ["63: clear 2"]
+  expect station.recorder(:petrel).queue.map(file => file.received()) == [20, 0]
+}
+
+test "a file that is moved ahead interrupts the one that is coming down" {
+  station = play(two_passes(), [(35, :reorder(:petrel, 1, 0))])
+  expect story(station) == ["46: clear 1", "53: clear 0", "93: clear 2"]
+}
+
+test "the pieces that were sent during a jam are requested afterward" {
+  station = play(two_passes(), [(33, :jam), (43, :free)])
+  expect story(station)[..2] == ["48: repeat 7–24 of 0", "56: clear 0"]
+}
+
+test "a piece that the noise drowns is requested at the next minute" {
+  var noise = List.filled(240, 0)
+  noise[2 * 31 + 1] = 98
+  expect story(play(two_passes(noise: noise), []))[..2] == ["42: repeat 4 of 0", "42: clear 0"]
+}
+
+test "a satellite that rises during a jam sends nothing" {
+  station = play(two_passes(), [(20, :jam)])
+  expect station.recorder(:petrel).queue.map(file => file.pieces.count(:unsent)) == [24, 24]
+}
+
+test "a satellite stops sending to a jammed dish when it sets" {
+  station = play(Night { ..two_passes(), pictures: [picture(0, format: :large)] }, [(60, :jam)])
+  sent = station.recorder(:petrel).queue[0].pieces
+  expect (sent.count(:received), sent.count(:missing), sent.count(:unsent)) == (60, 20, 16)
+}

@@ -6,7 +6,7 @@ import ./signal { Percent, Shower }
 import ./subjects
 import ./ticks { per_minute }
 
-pub const length = 6 * ticks.per_hour
+pub const dawn = 6 * ticks.per_hour
 
 pub data Night {
   number: Int,
@@ -53,7 +53,7 @@ fn make_passes(edit rng: Rng) -> List<Pass> {
   for place, satellite in order {
     first = first_rises[place] * per_minute + rng.below(per_minute)
     var heading = 360.0 * rng.float()
-    for rises in first..length - 12 * per_minute by satellite.orbit_minutes * per_minute {
+    for rises in first..dawn - 12 * per_minute by satellite.orbit_minutes * per_minute {
       track = orbit.track(22.0 + 46.0 * rng.float(), heading, rng.chance(0.5))
       passes.push(Pass { id: 0, satellite, rises, track })
       heading += 24.0
@@ -73,16 +73,18 @@ fn make_pictures(edit rng: Rng) -> List<Picture> {
   pictures
 }
 
-// A satellite starts the night with one picture of each format, and then keeps taking more.
+// A satellite starts the night with one picture of each format. Its next one is small, so that no
+// recorder overflows before the dish has had a chance at it.
 fn pictures_by(satellite: Satellite, edit rng: Rng) -> List<Picture> {
   var titles = subjects.titles(satellite), pictures = List<Picture>(), taken_at = 0
-  var backlog: List<Format> = Format.all
+  var first_formats: List<Format> = Format.all
   rng.shuffle(edit titles)
-  rng.shuffle(edit backlog)
-  for title in titles {
-    if backlog.is_empty() { taken_at += rng.between(30 * per_minute, 55 * per_minute) }
-    if taken_at >= length { break }
-    format = backlog.pop() else Format.all[rng.below(Format.all.size)]
+  rng.shuffle(edit first_formats)
+  first_formats.push(:small)
+  for count, title in titles {
+    if count >= Format.all.size { taken_at += rng.between(30 * per_minute, 52 * per_minute) }
+    if taken_at >= dawn { break }
+    format = first_formats.get(count) else Format.all[rng.below(Format.all.size)]
     stars = [1, 1, 1, 2, 2, 3][rng.below(6)]
     pictures.push(Picture { id: 0, satellite, title, format, stars, taken_at })
   }

@@ -4,7 +4,7 @@ test "every night has overlaps, and passes that the dish can keep up with" {
   night = Night(each(1..=20))
   expect orbit.groups_of(night.passes).any(group => group.passes.size > 1)
   for id, one in night.passes {
-    expect one.id == id and one.sets() <= length
+    expect one.id == id and one.sets() <= dawn
     for at in 1..one.track.size {
       expect one.track[at - 1].toward(one.track[at]) == one.track[at]
     }

@@ -70,3 +70,49 @@ test "a satellite stops sending to a jammed dish when it sets" {
   sent = station.recorder(:petrel).queue[0].pieces
   expect (sent.count(:received), sent.count(:missing), sent.count(:unsent)) == (60, 20, 16)
 }
+
+type Whim = give(u8) | send_last(Satellite) | jam | free
+
+fn order_for(whim: Whim, station: Station) -> Order {
+  match whim {
+    :give(pass) => :give(pass % 20)
+    :send_last(satellite) =>
+      :reorder(satellite, station.recorder(satellite).queue.first()?.picture.id else 0, none)
+    :jam => :jam
+    :free => :free
+  }
+}
+
+// Returns the pieces of a picture on board that the ground doesn't have.
+fn holes(station: Station, wanted: Picture) -> List<Int> {
+  file = station.recorder(wanted.satellite).queue.first_where(other => other.picture == wanted)
+    else panic("it isn't on board")
+  List.filled_by(wanted.size(), at => Int(at)).filter(at => file.pieces.states[at] != :received)
+}
+
+fn step_and_check(edit station: Station, night: Night) {
+  before = copy station
+  station.step(night)
+  for entry in station.journal[before.journal.size..] {
+    if entry.event is :requested(request) {
+      named =
+        request.runs.flat_map(run => List.filled_by(run.last - run.first + 1, at => run.first + at))
+      expect named == holes(before, request.picture) and not named.is_empty()
+      expect station.dish.activity() == :serving(request.picture.satellite)
+    }
+
+    if entry.event is :cleared(cleared) {
+      expect 1 <= holes(before, cleared).size <= signal.pieces_per_tick
+    }
+  }
+}
+
+test "the journal tells the truth, whatever the operator does" (whims: List<(u8, Whim)>) {
+  set_time_limit(120s)
+  night = Night(1)
+  var station = Station()
+  for (pause, whim) in whims {
+    for _ in 0..pause % 32 { step_and_check(edit station, night) }
+    station.obey(order_for(whim, station))
+  }
+}

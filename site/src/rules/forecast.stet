@@ -1,0 +1,59 @@
+// What will happen if nobody gives another order. The forecast plays the rest of the night on a
+// copy of the station, so it can't disagree with what really happens.
+import ./dish { Stint }
+import ./fleet { Picture, Satellite }
+import ./night { Night, dawn }
+import ./orbit { Pass }
+import ./station { Order, Station }
+
+// Returns the station as it will be at dawn.
+pub fn foresee(take station: Station, night: Night) -> Station {
+  station.run_until(night, dawn)
+  station
+}
+
+pub fn foresee_after(order: Order, take station: Station, night: Night) -> Station {
+  station.obey(order)
+  foresee(station, night)
+}
+
+// Returns the next picture that this satellite will have no room for.
+pub fn next_overflow(at_dawn: Station, satellite: Satellite, now: Int) -> Picture? {
+  try at_dawn.recorder(satellite).lost.first_where(picture => picture.taken_at >= now)
+}
+
+// Returns the tick at which the recorder would overflow if the dish never served it again.
+pub fn overflow_if_unheard(station: Station, night: Night, satellite: Satellite) -> Int? {
+  var used = station.recorder(satellite).used()
+  for picture in night.pictures {
+    if picture.satellite != satellite or picture.taken_at < station.now() { continue }
+    used += picture.size()
+    if used > satellite.capacity { return picture.taken_at }
+  }
+
+  none
+}
+
+pub data Level { tick: Int, used: Int }
+
+// Returns how full the recorder is after each change.
+pub fn levels(station: Station, satellite: Satellite) -> List<Level> {
+  var found = List<Level>(), used = 0
+  for entry in station.journal {
+    match entry.event {
+      :stored(picture) if picture.satellite == satellite => used += picture.size()
+      :cleared(picture) if picture.satellite == satellite => used -= picture.size()
+      else => continue
+    }
+
+    found.push(Level { tick: entry.tick, used })
+  }
+
+  found
+}
+
+// Returns the stretches of a pass for which it has the dish.
+pub fn contacts(station: Station, pass: Pass) -> List<Stint> {
+  station.dish.stints()
+    .filter(stint => stint.activity == :serving(pass.satellite) and pass.is_up(stint.from))
+}

@@ -6,6 +6,8 @@ import ./signal { Percent, Shower }
 import ./subjects
 import ./ticks { per_minute }
 
+// The operator takes over a little way into the night, when the first pass has begun.
+pub const handover = 4 * per_minute
 pub const dawn = 6 * ticks.per_hour
 
 pub data Night {

@@ -1,7 +1,7 @@
 // The whole station, moved on one tick at a time.
 import ./dish { Dish, Target }
 import ./fleet { Picture, Satellite }
-import ./night { Night }
+import ./night { Night, handover }
 import ./orbit { Pass }
 import ./plan { Plan }
 import ./recorder { Recorder, Request }
@@ -35,6 +35,12 @@ pub type Station {
 
 pub fn Station.new() -> Station {
   Station { recorders: Satellite.all.map(satellite => Recorder(satellite.capacity)) }
+}
+
+pub fn Station.at_handover(night: Night) -> Station {
+  var station = Station()
+  station.run_until(night, handover)
+  station
 }
 
 // Returns how many ticks have been played, which is also the number of the next one.

@@ -1,0 +1,16 @@
+// Steps that the page tests share.
+import test_tabs { BrowserTab, open_tab, role }
+
+// Opens the first night, stopped at 22:04.
+pub fn open_paused() -> BrowserTab {
+  tab = open_tab("/")
+  tab.set_frame_rate(4)
+  tab.click("Pause")
+  tab
+}
+
+pub fn skip_passes(tab: BrowserTab, count: Int) {
+  for _ in 0..count { tab.click("Skip to the next pass") }
+}
+
+pub fn time_on(tab: BrowserTab) -> Text { tab.texts(role(:timer)).join("") }

@@ -1,0 +1,47 @@
+// How fast the night goes by.
+import ../rules/night { dawn }
+import ../rules/ticks
+import ./shift
+
+pub const speeds = [1, 3, 10]
+
+// At the lowest speed, one real second is this many of the night's.
+const seconds_per_second = 30
+const speed_under_empty_sky = 10
+
+pub var is_playing = true
+pub var speed = 1
+
+// This is how far the clock is toward the next tick, from 0 to 1, so that drawings move smoothly.
+pub var between_ticks = 0.0
+
+pub live is_running = @is_playing and not shift.is_over
+pub live is_sky_empty = shift.station.plan.goal(shift.tonight.passes, shift.now) is none
+
+pub fn toggle() { @is_playing = not @is_playing }
+pub fn set_speed(chosen: Int) { @speed = chosen }
+
+pub fn skip_to_next_pass() {
+  next = shift.tonight.passes.first_where(pass => pass.rises >= shift.now)
+  shift.advance_to(if next is some(pass) { pass.rises + 1 } else { dawn })
+}
+
+task keep_time {
+  run while @is_running
+
+  var last_frame = await Window.next_frame()
+  loop {
+    frame = await Window.next_frame()
+
+    // A hidden tab gets no frames, and the night waits for the operator to come back.
+    pass_time(min(frame - last_frame, 250.0) / 1000.0)
+    last_frame = frame
+  }
+}
+
+fn pass_time(real_seconds: F64) {
+  pace = seconds_per_second * if @is_sky_empty { speed_under_empty_sky } else { @speed }
+  due = @between_ticks + real_seconds * F64(pace) / F64(ticks.tick_seconds)
+  @between_ticks = due - due.floor()
+  shift.advance_to(shift.now + due.floor().to_int_clamped(0, dawn))
+}

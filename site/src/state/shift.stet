@@ -1,0 +1,39 @@
+// The night that the operator is working.
+import ../rules/forecast
+import ../rules/night { Night, dawn, handover }
+import ../rules/station { Order, Station }
+import ../rules/tally { Tally }
+
+pub var tonight = Night(1)
+pub var station = Station.at_handover(@tonight)
+
+// The forecast stays true as time goes by, so it is only made again after an order.
+pub var at_dawn = forecast.foresee(@station, @tonight)
+
+// The dish is drawn gliding from here, which is where it pointed one tick ago.
+pub var previous_aim = @station.dish.aim()
+
+pub live now = @station.now()
+pub live last_tick = @now - 1
+pub live is_over = @now >= dawn
+pub live activity = @station.dish.activity()
+pub live so_far = Tally.of(@station.recorders)
+pub live expected = Tally.of(@at_dawn.recorders)
+pub live on_autopilot = Tally.of(forecast.foresee(Station(), @tonight).recorders)
+
+pub fn advance_to(tick: Int) {
+  while @station.now() < min(tick, dawn) {
+    @previous_aim = @station.dish.aim()
+    @station.step(@tonight)
+  }
+}
+
+pub fn order(given: Order) {
+  if @is_over { return }
+  @station.obey(given)
+  @at_dawn = forecast.foresee(@station, @tonight)
+}
+
+pub fn toggle_jam() {
+  order(if @station.is_jammed { :free } else { :jam })
+}

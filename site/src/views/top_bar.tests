@@ -1,0 +1,31 @@
+import test_tabs { css, wait }
+import ../operator { open_paused, skip_passes, time_on }
+import ../rules/night { Night }
+
+with test_tabs
+
+test "the clock stops, and runs at the chosen speed" {
+  tab = open_paused()
+  wait(5s)
+  expect time_on(tab) == "22:04:00"
+  tab.click("Play")
+
+  wait(2s)
+  expect time_on(tab) == "22:05:00"
+  tab.click("3×")
+  wait(2s)
+  expect time_on(tab) == "22:08:00"
+}
+
+test "skipping goes to each rise in turn, and ends at dawn with the score that was forecast" {
+  tab = open_paused()
+  expect tab.texts(css(".scores dd"))[1..] == ["43★", "43★"]
+  for pass in Night(1).passes[1..] {
+    skip_passes(tab, 1)
+    expect time_on(tab).starts_with(ticks.clock(pass.rises + 1))
+  }
+
+  skip_passes(tab, 1)
+  expect time_on(tab) == "04:00:00" and tab.is_disabled("Play")
+  expect tab.texts(css(".scores dd")) == ["43★", "43★", "43★"]
+}

@@ -2,22 +2,47 @@
 
 @palette { color: #4f8cff; gray: cool }
 
+/* The console is always dark on a screen. The light colors are for paper. */
 :root {
   color-scheme: dark;
   --font-size: 14px;
   --figures: ui-monospace, "SF Mono", Menlo, Consolas, "Liberation Mono", monospace;
-  --background: #080d18;
-  --card: #101828;
-  --popover: #172136;
-  --muted: #18233a;
-  --secondary: #1d2a44;
-  --accent: #273756;
+  --background: light-dark(white, #080d18);
+  --card: light-dark(white, #101828);
+  --popover: light-dark(white, #172136);
+  --muted: light-dark(white, #18233a);
+  --secondary: light-dark(white, #1d2a44);
+  --accent: light-dark(white, #223050);
   --border: #223050;
-  --foreground: #e8eefb;
-  --muted-foreground: #93a3c0;
+  --foreground: light-dark(black, #e8eefb);
+  --muted-foreground: light-dark(black, #93a3c0);
+  --missing: #ff5c72;
+  --requested: #ffc94d;
 }
+
+/* Whatever belongs to a satellite is drawn in its color. */
+.of-petrel { --own: #3fdcc0; }
+.of-squall { --own: #b79bff; }
+.of-ember { --own: #ff9a56; }
+.of-floe { --own: #74bfff; }
+.of-barley { --own: #bfe060; }
 
 .console { max-width: 1640px; margin: 0 auto; padding: 0 0.75rem 2rem; }
 
 dt { font-size: 0.72rem; color: var(--muted-foreground); white-space: nowrap; }
 dd { margin: 0; font-family: var(--figures); font-weight: 600; }
+
+.panels { display: grid; grid-template-columns: minmax(0, 1.5fr) minmax(0, 1.05fr) minmax(0, 1fr); gap: 0.75rem; }
+
+.panel {
+  display: flex;
+  flex-direction: column;
+  gap: 0.55rem;
+  min-width: 0;
+  padding: 0.75rem 0.85rem;
+  border: 1px solid var(--border);
+  border-radius: 0.75rem;
+  background: var(--card);
+}
+
+.panel h2 { font-size: 1rem; }

@@ -1,5 +1,5 @@
 // Steps that the page tests share.
-import test_tabs { BrowserTab, open_tab, role }
+import test_tabs { BrowserTab, open_tab, role, wait }
 
 // Opens the first night, stopped at 22:04.
 pub fn open_paused() -> BrowserTab {
@@ -14,3 +14,10 @@ pub fn skip_passes(tab: BrowserTab, count: Int) {
 }
 
 pub fn time_on(tab: BrowserTab) -> Text { tab.texts(role(:timer)).join("") }
+
+// At the lowest speed, a real second is six ticks.
+pub fn play_for(tab: BrowserTab, time: Duration) {
+  tab.click("Play")
+  wait(time)
+  tab.click("Pause")
+}

@@ -20,8 +20,11 @@ pub data Night {
   noise: List<Int>,
 }
 
+// This was picked so that the first night opens with a high pass in clear weather.
+const seed_offset = 120
+
 pub fn Night.new(number: Int) -> Night {
-  var rng = random.new(number)
+  var rng = random.new(seed_offset + number)
   passes = make_passes(edit rng)
   Night {
     number,

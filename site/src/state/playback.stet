@@ -22,8 +22,8 @@ pub fn toggle() { @is_playing = not @is_playing }
 pub fn set_speed(chosen: Int) { @speed = chosen }
 
 pub fn skip_to_next_pass() {
-  next = shift.tonight.passes.first_where(pass => pass.rises >= shift.now)
-  shift.advance_to(if next is some(pass) { pass.rises + 1 } else { dawn })
+  rises = shift.tonight.passes.map(pass => pass.rises)
+  shift.advance_to((rises.first_where(tick => tick >= shift.now) else dawn) + 1)
 }
 
 task keep_time {

@@ -15,7 +15,7 @@ hgroup p { margin: 0; font-size: 0.8rem; color: var(--muted-foreground); }
 h1 { display: flex; align-items: center; gap: 0.5rem; font-size: 1.1rem; }
 
 .controls { display: flex; align-items: center; gap: 0.5rem; }
-.clock { margin-right: 0.4rem; font: 600 1.6rem var(--figures); }
+.clock { margin: 0 0.4rem 0 0; font: 600 1.6rem var(--figures); }
 .clock small { font-size: 1rem; color: var(--muted-foreground); }
 
 .scores { flex: 1 0 12rem; display: flex; justify-content: end; gap: 1.25rem; margin: 0; }

@@ -19,7 +19,7 @@ test "the clock stops, and runs at the chosen speed" {
 
 test "skipping goes to each rise in turn, and ends at dawn with the score that was forecast" {
   tab = open_paused()
-  expect tab.texts(css(".scores dd"))[1..] == ["43★", "43★"]
+  expect tab.texts(css(".scores dd"))[1..] == ["48★", "48★"]
   for pass in Night(1).passes[1..] {
     skip_passes(tab, 1)
     expect time_on(tab).starts_with(ticks.clock(pass.rises + 1))
@@ -27,5 +27,5 @@ test "skipping goes to each rise in turn, and ends at dawn with the score that w
 
   skip_passes(tab, 1)
   expect time_on(tab) == "04:00:00" and tab.is_disabled("Play")
-  expect tab.texts(css(".scores dd")) == ["43★", "43★", "43★"]
+  expect tab.texts(css(".scores dd")) == ["48★", "48★", "48★"]
 }

@@ -1,0 +1,69 @@
+// What the dish is doing, and its instruments.
+import icons { Icon }
+import ../rules/aim { degree }
+import ../rules/signal
+import ../state/shift
+import ./sky { Sky }
+
+live sender = shift.station.sender.map(id => shift.tonight.passes[id])
+
+live status: Text = match shift.activity {
+  _ if shift.is_over => "The shift is over"
+  _ if shift.station.is_jammed => if @sender is some(pass) {
+    "Jammed, and {pass.satellite.title} is sending to nobody"
+  } else {
+    "Jammed"
+  }
+  :jammed => "Freed"
+  :idle => "Empty sky, so the clock hurries"
+  :turning(satellite) => "Turning to {satellite.title}"
+  :waiting(satellite) => "Waiting for {satellite.title} to rise"
+  :serving(satellite) => "Locked on {satellite.title}"
+}
+
+pub view DishPanel() {
+  live is_jammed = shift.station.is_jammed
+
+  <section class="panel dish-panel" aria-label="Dish">
+    <div class="scene">
+      <Sky/>
+      <header>
+        <h2 class.danger={@is_jammed}>{@status}</h2>
+        <button
+          class="small"
+          class.danger={@is_jammed}
+          disabled={shift.is_over}
+          on.click={shift.toggle_jam()}
+        >
+          <Icon name={icons.wrench}/>
+          if @is_jammed { "Free the dish" } else { "Jam the dish" }
+        </button>
+      </header>
+    </div>
+    <Instruments/>
+  </section>
+}
+
+view Instruments() {
+  live pointing = shift.station.dish.aim()
+  live is_listening = shift.activity is :serving(_) and not shift.station.is_jammed
+  live quality = if @is_listening and @sender is some(pass) {
+    shift.tonight.quality(pass, shift.last_tick)
+  } else {
+    0
+  }
+
+  <dl class="instruments">
+    <div><dt>"Azimuth"</dt><dd>"{@pointing.azimuth / degree}°"</dd></div>
+    <div><dt>"Elevation"</dt><dd>"{@pointing.elevation / degree}°"</dd></div>
+    <div>
+      <dt>"Weather"</dt><dd>{signal.describe_rain(shift.tonight.rain_at(shift.last_tick))}</dd>
+    </div>
+    <div data-tip="The chance that each piece gets through">
+      <dt>"Signal"</dt>
+      <dd class="signal" class.weak={@quality < 65}>
+        <span class="bars"><span style.width="{@quality}%"></span></span>"{@quality}%"
+      </dd>
+    </div>
+  </dl>
+}

@@ -1,0 +1,54 @@
+import test_tabs { css }
+import ../operator { open_paused, play_for, skip_passes, time_on }
+
+with test_tabs
+
+test "the instruments and the sky show where Petrel is" {
+  tab = open_paused()
+  expect tab.is_visible("Locked on Petrel")
+
+  // At 17.3 degrees in clear air, the signal is 44 + 54 * 17.3 / 30.
+  expect tab.texts(css(".instruments dd")) == ["105°", "17°", "Clear", "75%"]
+  expect tab.texts(css(".spacecraft")) == ["Petrel 75%"] and tab.count(css(".beam")) == 1
+  expect tab.attribute(css(".spacecraft"), "transform") == "translate(568.5 171.9)"
+}
+
+test "nothing is heard while the dish turns to the next satellite" {
+  tab = open_paused()
+  skip_passes(tab, 2)
+  expect tab.is_visible("Turning to Floe") and tab.texts(css(".signal")) == ["0%"]
+  expect tab.count(css(".spacecraft")) == 2 and tab.count(css(".beam")) == 0
+  play_for(tab, 3s)
+  expect tab.is_visible("Locked on Floe")
+  expect tab.count(css(".beam")) == 1 and tab.count(css(".of-floe .beam")) == 1
+}
+
+test "rain weakens the signal" {
+  tab = open_paused()
+  expect tab.count(css(".rain")) == 0
+  skip_passes(tab, 3)
+
+  // Rain of 45% takes 31 from the 53 that a clear horizon gives.
+  expect tab.texts(css(".instruments dd"))[1..] == ["5°", "Rain", "22%"]
+  expect tab.count(css(".rain")) == 1
+}
+
+test "a jammed dish stays put until it is freed" {
+  tab = open_paused()
+  tab.click("Jam the dish")
+  play_for(tab, 3s)
+  expect tab.is_visible("Jammed, and Petrel is sending to nobody")
+  expect tab.texts(css(".instruments dd")) == ["105°", "17°", "Clear", "0%"]
+  tab.click("Free the dish")
+  play_for(tab, 2s)
+  expect tab.is_visible("Locked on Petrel")
+}
+
+test "the clock hurries under an empty sky, and slows down before the next pass" {
+  tab = open_paused()
+  skip_passes(tab, 2)
+  play_for(tab, 23s)
+  expect tab.is_visible("Empty sky, so the clock hurries")
+  play_for(tab, 3s)
+  expect time_on(tab).starts_with("22:42") and tab.is_visible("Turning to Barley")
+}

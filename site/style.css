@@ -45,4 +45,11 @@ dd { margin: 0; font-family: var(--figures); font-weight: 600; }
   background: var(--card);
 }
 
-.panel h2 { font-size: 1rem; }
+.panel h2 { margin: 0; font-size: 1rem; }
+.panel > header { display: flex; flex-wrap: wrap; justify-content: space-between; align-items: center; gap: 0 0.5rem; }
+.panel > header p { margin: 0; font-size: 0.8rem; color: var(--muted-foreground); }
+.own { color: var(--own); }
+
+.legend { display: flex; flex-wrap: wrap; gap: 0.1rem 0.65rem; margin: 0; padding: 0; font-size: 0.72rem; color: var(--muted-foreground); }
+.legend li { display: flex; align-items: center; gap: 0.25rem; margin: 0; }
+.legend i { width: 0.55rem; height: 0.55rem; border-radius: 2px; }

@@ -1,12 +1,17 @@
 import widgets/tooltips { Tooltips }
+import ./drawing/darkroom { Darkroom, Painter }
+import ./views/downlink { Downlink }
 import ./views/dish_panel { DishPanel }
 import ./views/top_bar { TopBar }
+
+with Darkroom = Painter {}
 
 view Page() {
   <div class="console dark">
     <TopBar/>
     <main class="panels">
       <DishPanel/>
+      <Downlink/>
     </main>
     <Tooltips/>
   </div>

@@ -1,5 +1,8 @@
 // Steps that the page tests share.
+import browser
 import test_tabs { BrowserTab, open_tab, role, wait }
+import ./drawing/darkroom { Darkroom }
+import ./rules/fleet { Satellite }
 
 // Opens the first night, stopped at 22:04.
 pub fn open_paused() -> BrowserTab {
@@ -20,4 +23,11 @@ pub fn play_for(tab: BrowserTab, time: Duration) {
   tab.click("Play")
   wait(time)
   tab.click("Pause")
+}
+
+// The simulated browser has no pixels, so most tests leave the canvases blank.
+pub data NoPaint {}
+
+pub NoPaint is Darkroom {
+  fn develop(self, _canvas: HTMLCanvasElement, _satellite: Satellite, _seed: Int) {}
 }

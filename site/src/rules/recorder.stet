@@ -109,4 +109,9 @@ pub fn Recorder.reorder(edit self, id: Int, before: Int?) {
   @queue.insert(if gap > from { gap - 1 } else { gap }, file)
 }
 
+pub fn Recorder.file(self, id: Int) -> Download? {
+  if @place_of(id) is some(at) { return @queue[at] }
+  try @cleared.first_where(file => file.picture.id == id)
+}
+
 fn Recorder.place_of(self, id: Int) -> Size? { @queue.find_where(file => file.picture.id == id) }

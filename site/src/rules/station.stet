@@ -3,6 +3,7 @@ import ./dish { Dish, Target }
 import ./fleet { Picture, Satellite }
 import ./night { Night, handover }
 import ./orbit { Pass }
+import ./pieces { Run }
 import ./plan { Plan }
 import ./recorder { Recorder, Request }
 import ./signal
@@ -49,6 +50,17 @@ pub fn Station.recorder(self, satellite: Satellite) -> read Recorder { @recorder
 
 spec fn Station.received_from(self, satellite: Satellite) -> Int {
   @recorder(satellite).on_the_ground()
+}
+
+// Returns when the last repeat request for a picture went up, and what it named.
+pub fn Station.latest_request(self, id: Int) -> (Int, List<Run>)? {
+  for entry in reverse @journal {
+    if entry.event is :requested(request) and request.picture.id == id {
+      return (entry.tick, request.runs)
+    }
+  }
+
+  none
 }
 
 pub fn Station.obey(edit self, order: Order) {

@@ -1,6 +1,7 @@
 // The night that the operator is working.
 import ../rules/forecast
 import ../rules/night { Night, dawn, handover }
+import ../rules/recorder { Download }
 import ../rules/station { Order, Station }
 import ../rules/tally { Tally }
 
@@ -20,6 +21,11 @@ pub live activity = @station.dish.activity()
 pub live so_far = Tally.of(@station.recorders)
 pub live expected = Tally.of(@at_dawn.recorders)
 pub live on_autopilot = Tally.of(forecast.foresee(Station(), @tonight).recorders)
+
+// Returns a picture's file, whether it is on board or home.
+pub fn file(id: Int) -> Download? {
+  @station.recorder((try @tonight.pictures.get(id)).satellite).file(id)
+}
 
 pub fn advance_to(tick: Int) {
   while @station.now() < min(tick, dawn) {

@@ -1,7 +1,8 @@
 import test_tabs { css }
-import ../operator { open_paused, play_for, skip_passes, time_on }
+import ../drawing/darkroom { Darkroom }
+import ../operator { NoPaint, open_paused, play_for, skip_passes, time_on }
 
-with test_tabs
+with test_tabs, Darkroom = NoPaint {}
 
 test "the instruments and the sky show where Petrel is" {
   tab = open_paused()

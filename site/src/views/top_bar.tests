@@ -1,8 +1,9 @@
 import test_tabs { css, wait }
-import ../operator { open_paused, skip_passes, time_on }
+import ../drawing/darkroom { Darkroom }
+import ../operator { NoPaint, open_paused, skip_passes, time_on }
 import ../rules/night { Night }
 
-with test_tabs
+with test_tabs, Darkroom = NoPaint {}
 
 test "the clock stops, and runs at the chosen speed" {
   tab = open_paused()

@@ -53,3 +53,5 @@ dd { margin: 0; font-family: var(--figures); font-weight: 600; }
 .legend { display: flex; flex-wrap: wrap; gap: 0.1rem 0.65rem; margin: 0; padding: 0; font-size: 0.72rem; color: var(--muted-foreground); }
 .legend li { display: flex; align-items: center; gap: 0.25rem; margin: 0; }
 .legend i { width: 0.55rem; height: 0.55rem; border-radius: 2px; }
+
+dialog .panel { padding: 0; border: 0; background: none; }

@@ -2,6 +2,8 @@ import widgets/tooltips { Tooltips }
 import ./drawing/darkroom { Darkroom, Painter }
 import ./views/downlink { Downlink }
 import ./views/dish_panel { DishPanel }
+import ./views/file_dialog { FileDialog }
+import ./views/recorders { Recorders }
 import ./views/top_bar { TopBar }
 
 with Darkroom = Painter {}
@@ -12,7 +14,9 @@ view Page() {
     <main class="panels">
       <DishPanel/>
       <Downlink/>
+      <Recorders/>
     </main>
+    <FileDialog/>
     <Tooltips/>
   </div>
 }

@@ -1,0 +1,58 @@
+import test_tabs { BrowserTab, css }
+import ../drawing/darkroom { Darkroom }
+import ../operator { NoPaint, open_paused, play_for, skip_passes }
+
+with test_tabs, Darkroom = NoPaint {}
+
+fn queue_of(tab: BrowserTab, name: Str) -> List<Text> {
+  tab.texts(css(".recorder.of-{name} .title"))
+}
+
+test "the cards show what is on board, and when each recorder will overflow" {
+  tab = open_paused()
+  expect tab.texts(css(".used")) == [240, 300, 220, 360, 260].map(capacity => "174 / {capacity} MB")
+  expect tab.attribute(css(".of-squall .gauge div"), "style") is some(style)
+    and style.contains("58%")
+  expect tab.texts(css(".of-petrel .words small")) == ["★★★ 36/54", "★ 0/24", "★★★ 0/96"]
+  expect tab.texts(css(".prediction b"))
+    == ["03:13", "00:06", "23:27", "02:37", "23:58"].map(time => "Overflows at {time}")
+  expect tab.texts(css(".of-ember .prediction small")) == ["No room for Tinder Flats ★★"]
+}
+
+test "a jam brings each overflow forward to the first picture that doesn't fit" {
+  tab = open_paused()
+  tab.click("Jam the dish")
+  expect tab.texts(css(".prediction b"))
+    == ["23:52", "00:06", "23:27", "00:37", "23:12"].map(time => "Overflows at {time}")
+}
+
+test "a file that is sent first is the next to come down" {
+  tab = open_paused()
+  tab.click("Send Windward Cays first")
+  expect queue_of(tab, "petrel") == ["Windward Cays", "Amber Shoals", "Mako Strait"]
+  expect tab.is_disabled("Send Windward Cays first")
+  play_for(tab, 1s)
+  expect tab.texts(css(".downlink h2")) == ["Windward Cays ★★★"] and tab.is_visible("84 unsent")
+}
+
+test "a file can be dragged up its queue" {
+  set_time_limit(120s)
+  tab = open_paused()
+  tab.drag(css(".title", text: "Windward Cays"), css(".title", text: "Mako Strait"))
+  expect queue_of(tab, "petrel") == ["Amber Shoals", "Windward Cays", "Mako Strait"]
+}
+
+test "any file opens to a full map" {
+  tab = open_paused()
+  tab.click("Open Walrus Gate")
+  expect tab.count(css("dialog .unsent")) == 96
+  tab.click("Close")
+  expect tab.count(css("dialog")) == 0
+}
+
+test "a recorder that has been emptied says so" {
+  tab = open_paused()
+  skip_passes(tab, 2)
+  expect tab.texts(css(".of-petrel .used")) == ["0 / 240 MB"]
+    and tab.is_visible("Nothing on board.")
+}

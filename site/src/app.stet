@@ -3,6 +3,7 @@ import ./drawing/darkroom { Darkroom, Painter }
 import ./views/downlink { Downlink }
 import ./views/dish_panel { DishPanel }
 import ./views/file_dialog { FileDialog }
+import ./views/passes { Passes }
 import ./views/recorders { Recorders }
 import ./views/top_bar { TopBar }
 
@@ -14,6 +15,7 @@ view Page() {
     <main class="panels">
       <DishPanel/>
       <Downlink/>
+      <Passes/>
       <Recorders/>
     </main>
     <FileDialog/>

@@ -1,20 +1,14 @@
-// What will happen if nobody gives another order. The forecast plays the rest of the night on a
-// copy of the station, so it can't disagree with what really happens.
+// What will happen if nobody gives another order. The forecast plays the whole night by the
+// station's own rules, so it can't disagree with what really happens.
 import ./dish { Stint }
 import ./fleet { Picture, Satellite }
 import ./night { Night, dawn }
 import ./orbit { Pass }
-import ./station { Order, Station }
+import ./station { Station, TimedOrder }
 
 // Returns the station as it will be at dawn.
-pub fn foresee(take station: Station, night: Night) -> Station {
-  station.run_until(night, dawn)
-  station
-}
-
-pub fn foresee_after(order: Order, take station: Station, night: Night) -> Station {
-  station.obey(order)
-  foresee(station, night)
+pub fn foresee(night: Night, orders: [TimedOrder]) -> Station {
+  Station.replay(night, orders, dawn)
 }
 
 // Returns the next picture that this satellite will have no room for.

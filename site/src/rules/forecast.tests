@@ -14,7 +14,7 @@ fn busy_night() -> Night {
 
 test "a pass that clears one file puts off the overflow by one picture" {
   night = busy_night()
-  at_dawn = foresee(Station(), night)
+  at_dawn = foresee(night, [])
   expect overflow_if_unheard(Station(), night, :petrel) == 200
   expect next_overflow(at_dawn, :petrel, 300)?.taken_at == 300
   expect next_overflow(at_dawn, :petrel, 301) is none
@@ -25,4 +25,8 @@ test "a pass that clears one file puts off the overflow by one picture" {
   expect contacts(at_dawn, night.passes[0]).map(stint => (stint.from, stint.until)) == [(30, 90)]
 }
 
-expect next_overflow(foresee_after(:jam, Station(), busy_night()), :petrel, 0)?.taken_at == 200
+expect next_overflow(
+  foresee(busy_night(), [TimedOrder { tick: 0, order: :jam }]),
+  :petrel,
+  0,
+)?.taken_at == 200

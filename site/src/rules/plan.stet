@@ -38,3 +38,12 @@ pub fn Plan.goal(self, passes: [Pass], tick: Int) -> Int? {
   next = try passes.first_where(pass => tick < pass.rises <= tick + lead_ticks)
   @holder(passes, next.rises)
 }
+
+// Returns whether another satellite holds any of what is left of this pass.
+pub fn Plan.is_contested(self, passes: [Pass], pass: Pass, now: Int) -> Bool {
+  for tick in max(now, pass.rises)..pass.sets() {
+    if @holder(passes, tick) != pass.id { return true }
+  }
+
+  false
+}

@@ -1,7 +1,7 @@
 // The whole station, moved on one tick at a time.
 import ./dish { Dish, Target }
 import ./fleet { Picture, Satellite }
-import ./night { Night, handover }
+import ./night { Night }
 import ./orbit { Pass }
 import ./pieces { Run }
 import ./plan { Plan }
@@ -10,6 +10,7 @@ import ./signal
 import ./ticks
 
 pub type Order = give(pass: Int) | reorder(satellite: Satellite, id: Int, before: Int?) | jam | free
+pub data TimedOrder { tick: Int, order: Order }
 
 pub type Event =
   | stored(Picture)
@@ -38,9 +39,16 @@ pub fn Station.new() -> Station {
   Station { recorders: Satellite.all.map(satellite => Recorder(satellite.capacity)) }
 }
 
-pub fn Station.at_handover(night: Night) -> Station {
+// Plays a night from its start, giving each order at its time.
+pub fn Station.replay(night: Night, orders: [TimedOrder], until: Int) -> Station {
   var station = Station()
-  station.run_until(night, handover)
+  for timed in orders {
+    if timed.tick > until { break }
+    station.run_until(night, timed.tick)
+    station.obey(timed.order)
+  }
+
+  station.run_until(night, until)
   station
 }
 
@@ -74,7 +82,7 @@ pub fn Station.obey(edit self, order: Order) {
   @journal.push(Entry { tick: @now(), event: :ordered(order) })
 }
 
-pub fn Station.run_until(edit self, night: Night, tick: Int) {
+fn Station.run_until(edit self, night: Night, tick: Int) {
   while @now() < tick { @step(night) }
 }
 

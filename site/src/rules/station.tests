@@ -13,14 +13,7 @@ fn two_passes(noise: List<Int> = [0]) -> Night {
 }
 
 fn play(night: Night, orders: [(Int, Order)]) -> Station {
-  var station = Station()
-  for (tick, order) in orders {
-    station.run_until(night, tick)
-    station.obey(order)
-  }
-
-  station.run_until(night, 120)
-  station
+  Station.replay(night, orders.map(((tick, order)) => TimedOrder { tick, order }), 120)
 }
 
 fn story(station: Station) -> List<Text> {

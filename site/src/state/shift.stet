@@ -2,14 +2,12 @@
 import ../rules/forecast
 import ../rules/night { Night, dawn, handover }
 import ../rules/recorder { Download }
-import ../rules/station { Order, Station }
+import ../rules/station { Order, Station, TimedOrder }
 import ../rules/tally { Tally }
 
 pub var tonight = Night(1)
-pub var station = Station.at_handover(@tonight)
-
-// The forecast stays true as time goes by, so it is only made again after an order.
-pub var at_dawn = forecast.foresee(@station, @tonight)
+var orders: List<TimedOrder> = []
+pub var station = Station.replay(@tonight, [], handover)
 
 // The dish is drawn gliding from here, which is where it pointed one tick ago.
 pub var previous_aim = @station.dish.aim()
@@ -18,9 +16,10 @@ pub live now = @station.now()
 pub live last_tick = @now - 1
 pub live is_over = @now >= dawn
 pub live activity = @station.dish.activity()
+pub live at_dawn = forecast.foresee(@tonight, @orders)
 pub live so_far = Tally.of(@station.recorders)
 pub live expected = Tally.of(@at_dawn.recorders)
-pub live on_autopilot = Tally.of(forecast.foresee(Station(), @tonight).recorders)
+pub live on_autopilot = Tally.of(forecast.foresee(@tonight, []).recorders)
 
 // Returns a picture's file, whether it is on board or home.
 pub fn file(id: Int) -> Download? {
@@ -37,7 +36,12 @@ pub fn advance_to(tick: Int) {
 pub fn order(given: Order) {
   if @is_over { return }
   @station.obey(given)
-  @at_dawn = forecast.foresee(@station, @tonight)
+  @orders.push(TimedOrder { tick: @now, order: given })
+}
+
+// Returns how the night would end after one more order.
+pub fn what_if(extra: TimedOrder) -> Tally {
+  Tally.of(forecast.foresee(@tonight, @orders + [extra]).recorders)
 }
 
 pub fn toggle_jam() {

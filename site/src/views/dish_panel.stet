@@ -18,6 +18,8 @@ live status: Text = match shift.activity {
   :idle => "Empty sky, so the clock hurries"
   :turning(satellite) => "Turning to {satellite.title}"
   :waiting(satellite) => "Waiting for {satellite.title} to rise"
+  :serving(satellite) if shift.station.recorder(satellite).queue.is_empty() =>
+    "{satellite.title} has nothing left to send"
   :serving(satellite) => "Locked on {satellite.title}"
 }
 

@@ -53,3 +53,10 @@ test "the clock hurries under an empty sky, and slows down before the next pass"
   play_for(tab, 3s)
   expect time_on(tab).starts_with("22:42") and tab.is_visible("Turning to Barley")
 }
+
+test "the operator is told when the dish is wasted on an empty recorder" {
+  set_time_limit(120s)
+  tab = open_paused()
+  play_for(tab, 16s)
+  expect tab.is_visible("Petrel has nothing left to send")
+}

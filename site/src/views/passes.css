@@ -1,0 +1,18 @@
+.passes { outline: none; scroll-margin-top: 4.5rem; }
+h2 small { font-weight: 400; }
+small { font-size: 0.78rem; color: var(--muted-foreground); }
+.pager { display: flex; margin-block: -0.25rem; }
+
+.pass { flex: 1; display: grid; grid-template: auto minmax(2.6rem, 1fr) / 1fr auto; align-items: center; gap: 0.25rem 0.5rem; }
+.pass p { display: grid; margin: 0; line-height: 1.25; }
+.pass > svg { grid-column: 1 / -1; width: 100%; height: 100%; contain: size; border-radius: 0.3rem; background: var(--background); }
+
+.heard, .now { vector-effect: non-scaling-stroke; }
+.heard { fill: var(--own); fill-opacity: 0.1; stroke: var(--own); stroke-opacity: 0.7; }
+.served { fill: var(--own); fill-opacity: 0.8; }
+.turning { stroke: #dbe5f8; stroke-width: 28; stroke-dasharray: 1.2; }
+.now { stroke: white; stroke-width: 1.5; }
+
+.key-signal { border: 1px solid currentColor; }
+.key-served { background: currentColor; }
+.key-turning { background: repeating-linear-gradient(90deg, #dbe5f8 0 1.5px, #0000 1.5px 3px); }

@@ -1,0 +1,123 @@
+// A close-up of the passes that compete for the dish, where the operator chooses among them.
+import icons { Icon }
+import ../rules/aim { degree }
+import ../rules/forecast
+import ../rules/orbit { Group, Pass }
+import ../rules/plan { lead_ticks }
+import ../rules/station { TimedOrder }
+import ../rules/ticks
+import ../state/browsing
+import ../state/shift
+
+pub view Passes() {
+  live group = browsing.groups[browsing.shown]
+
+  <section class="panel passes" id="passes" aria-label="Passes" tabindex="-1">
+    <header>
+      <h2>"Passes " <small>"{ticks.clock(@group.from)}–{ticks.clock(@group.until)}"</small></h2>
+      <Pager/>
+    </header>
+    for pass in @group.passes { <PassRow pass={pass} group={@group}/> }
+    <ul class="legend">
+      <li><i class="key-signal"></i>"Signal"</li>
+      <li><i class="key-served"></i>"Has the dish"</li>
+      <li><i class="key-turning"></i>"Dish turning"</li>
+    </ul>
+  </section>
+}
+
+view Pager() {
+  <div class="pager">
+    if browsing.shown != browsing.current {
+      <button class="ghost small" on.click={browsing.show(browsing.current)}>"Now"</button>
+    }
+    <button
+      class="ghost icon small"
+      aria-label="Earlier passes"
+      disabled={browsing.shown == 0}
+      on.click={browsing.show(browsing.shown - 1)}
+    >
+      <Icon name={icons.chevron_left}/>
+    </button>
+    <button
+      class="ghost icon small"
+      aria-label="Later passes"
+      disabled={browsing.shown == browsing.groups.size - 1}
+      on.click={browsing.show(browsing.shown + 1)}
+    >
+      <Icon name={icons.chevron_right}/>
+    </button>
+  </div>
+}
+
+view PassRow(pass: Pass, group: Group) {
+  live served = forecast.contacts(shift.at_dawn, pass).sum(stint => stint.until - stint.from)
+  live is_contested = shift.station.plan.is_contested(shift.tonight.passes, pass, shift.now)
+
+  <div class="pass of-{pass.satellite.name}">
+    <p>
+      <b class="own">{pass.satellite.title}</b>
+      <small>"{pass.peak() / degree}° high, gets {ticks.length(@served)}"</small>
+    </p>
+    if @is_contested {
+      <GiveButton pass={pass}/>
+    } else {
+      <small class="standing">
+        if shift.now >= pass.sets() { "Has set" } else { "Has priority" }
+      </small>
+    }
+    <SignalChart pass={pass} group={group}/>
+  </div>
+}
+
+view GiveButton(pass: Pass) {
+  // The order does nothing until its pass is near, so there is no need to forecast on every tick.
+  live takes_effect = max(shift.now, pass.rises - lead_ticks)
+  live outcome = shift.what_if(TimedOrder { tick: @takes_effect, order: :give(pass.id) })
+  live gain = @outcome.score - shift.expected.score
+
+  <button
+    class="small"
+    data-tip="Pictures lost by dawn: {@outcome.lost} if you do, {shift.expected.lost} if you don't"
+    on.click={shift.order(:give(pass.id))}
+  >
+    "Give to {pass.satellite.title} "
+    <b class.success={@gain > 0} class.danger={@gain < 0}>
+      if @gain < 0 { "−{-@gain}★" } else { "+{@gain}★" }
+    </b>
+  </button>
+}
+
+// The chart's units are ticks across, and percent of signal up.
+view SignalChart(pass: Pass, group: Group) {
+  live turns = shift.at_dawn.dish.stints().filter(
+    stint => stint.activity == :turning(pass.satellite)
+      and stint.until > group.from
+      and stint.from < group.until
+  )
+
+  <svg
+    viewBox="{group.from} -108 {group.until - group.from} 108"
+    preserveAspectRatio="none"
+    role="img"
+    aria-label="{pass.satellite.title}'s signal, from {ticks.clock(pass.rises)} to {ticks.clock(pass.sets())}"
+  >
+    <polygon class="heard" points={under_signal(pass, pass.rises, pass.sets())}/>
+    for stint in forecast.contacts(shift.at_dawn, pass) key stint.from {
+      <polygon class="served" points={under_signal(pass, stint.from, stint.until)}/>
+    }
+    for stint in @turns key stint.from {
+      <path class="turning" d="M{stint.from} -14H{stint.until}"/>
+    }
+    <path class="now" d="M{shift.now} 0V-108"/>
+  </svg>
+}
+
+fn under_signal(pass: Pass, from: Int, until: Int) -> Text {
+  var points = "{from},0"
+  for tick in from..=until {
+    points += " {tick},{-shift.tonight.quality(pass, min(tick, until - 1))}"
+  }
+
+  "{points} {until},0"
+}

@@ -5,6 +5,7 @@ import ./views/dish_panel { DishPanel }
 import ./views/file_dialog { FileDialog }
 import ./views/passes { Passes }
 import ./views/recorders { Recorders }
+import ./views/timeline { Timeline }
 import ./views/top_bar { TopBar }
 
 with Darkroom = Painter {}
@@ -16,6 +17,7 @@ view Page() {
       <DishPanel/>
       <Downlink/>
       <Passes/>
+      <Timeline/>
       <Recorders/>
     </main>
     <FileDialog/>

@@ -33,6 +33,7 @@ dt { font-size: 0.72rem; color: var(--muted-foreground); white-space: nowrap; }
 dd { margin: 0; font-family: var(--figures); font-weight: 600; }
 
 .panels { display: grid; grid-template-columns: minmax(0, 1.5fr) minmax(0, 1.05fr) minmax(0, 1fr); gap: 0.75rem; }
+.records { grid-column: 1 / -1; display: grid; grid-template-columns: repeat(auto-fit, minmax(min(34rem, 100%), 1fr)); align-items: start; gap: 0.75rem; }
 
 .panel {
   display: flex;

@@ -3,8 +3,10 @@ import ./drawing/darkroom { Darkroom, Painter }
 import ./views/downlink { Downlink }
 import ./views/dish_panel { DishPanel }
 import ./views/file_dialog { FileDialog }
+import ./views/gallery { Gallery }
 import ./views/passes { Passes }
 import ./views/recorders { Recorders }
+import ./views/station_log { StationLog }
 import ./views/timeline { Timeline }
 import ./views/top_bar { TopBar }
 
@@ -19,6 +21,7 @@ view Page() {
       <Passes/>
       <Timeline/>
       <Recorders/>
+      <div class="records"><Gallery/><StationLog/></div>
     </main>
     <FileDialog/>
     <Tooltips/>

@@ -25,7 +25,7 @@ pub view PieceMap(file: Download, is_large: Bool = false) {
   </span>
 }
 
-view Photo(picture: Picture, width: Size) {
+pub view Photo(picture: Picture, width: Size) {
   live seed = shift.tonight.number * 1000 + picture.id
 
   <canvas

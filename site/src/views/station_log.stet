@@ -1,0 +1,23 @@
+// Everything that has happened tonight, to search and filter.
+import extra/data_table { DataTable, Query, column }
+import ../rules/logbook
+import ../state/shift
+
+pub view StationLog() {
+  var query = Query { page_size: 10 }
+  live columns = [
+    column("time", "Time", sortable: false),
+    column("source", "Source", sortable: false, filter: true),
+    column("event", "Event", sortable: false, filter: true),
+    column("detail", "Detail", sortable: false),
+  ]
+  live journal = shift.station.journal
+  live lines = logbook.lines(@journal, shift.tonight)
+  live table =
+    data_table.table(@lines, line => "{line.number}", @columns, @query, on.query: @query = value)
+
+  <section class="panel log" aria-label="Station log">
+    <h2>"Station log"</h2>
+    <DataTable table={@table} label="Log"/>
+  </section>
+}

@@ -1,0 +1,17 @@
+import test_tabs { css }
+import ../drawing/darkroom { Darkroom }
+import ../operator { NoPaint, open_paused, play_for }
+
+with test_tabs, Darkroom = NoPaint {}
+
+test "the log lists requests and orders, with the newest first" {
+  tab = open_paused()
+  play_for(tab, 2s)
+  tab.click(css(".pass.of-ember button"))
+  tab.click("Jam the dish")
+  expect tab.texts(css(".log td"))[..12].chunks(4).map(cells => cells.join(" | ")) == [
+    "22:05 | Dish | Order | Jammed",
+    "22:05 | Ember | Order | Given its 22:13 pass",
+    "22:04 | Petrel | Repeat | Amber Shoals: 1–2, 7–11, 14, 19–20, 22, 28, 32, 34, 37, 45–46, 54",
+  ]
+}

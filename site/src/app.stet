@@ -1,6 +1,9 @@
+import widgets/dialog { ConfirmDialog }
 import widgets/tooltips { Tooltips }
 import ./drawing/darkroom { Darkroom, Painter }
 import ./views/downlink { Downlink }
+import ./state/shift
+import ./views/dawn_report { DawnReport }
 import ./views/dish_panel { DishPanel }
 import ./views/file_dialog { FileDialog }
 import ./views/gallery { Gallery }
@@ -24,6 +27,8 @@ view Page() {
       <div class="records"><Gallery/><StationLog/></div>
     </main>
     <FileDialog/>
+    if shift.is_over { <DawnReport/> }
+    <ConfirmDialog/>
     <Tooltips/>
   </div>
 }

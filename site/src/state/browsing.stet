@@ -10,6 +10,8 @@ pub live groups = orbit.groups_of(shift.tonight.passes)
 pub live current: Int = @groups.find_where(group => shift.now < group.until) else (@groups.size - 1)
 pub live shown: Int = @picked else @current
 
+pub fn follow_the_clock() { @picked = none }
+
 pub fn show(place: Int) {
   @picked = if place == @current { none } else { place }
 }

@@ -26,6 +26,13 @@ pub fn file(id: Int) -> Download? {
   @station.recorder((try @tonight.pictures.get(id)).satellite).file(id)
 }
 
+pub fn begin(number: Int) {
+  @tonight = Night(number)
+  @orders = []
+  @station = Station.replay(@tonight, [], handover)
+  @previous_aim = @station.dish.aim()
+}
+
 pub fn advance_to(tick: Int) {
   while @station.now() < min(tick, dawn) {
     @previous_aim = @station.dish.aim()

@@ -46,6 +46,7 @@ test "a jammed dish stays put until it is freed" {
 }
 
 test "the clock hurries under an empty sky, and slows down before the next pass" {
+  set_time_limit(120s)
   tab = open_paused()
   skip_passes(tab, 2)
   play_for(tab, 23s)

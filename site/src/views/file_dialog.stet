@@ -6,13 +6,14 @@ import ./downlink { FileDetail }
 var opened: Int? = none
 
 pub fn open(id: Int) { @opened = id }
+pub fn close() { @opened = none }
 
 pub view FileDialog() {
   if @opened is some(id) and shift.file(id) is some(file) {
-    <dialog.Dialog aria-label={file.picture.title} on.close={@opened = none}>
+    <dialog.Dialog aria-label={file.picture.title} on.close={close()}>
       <div class="panel">
         <FileDetail file={file}/>
-        <button on.click={@opened = none}>"Close"</button>
+        <button on.click={close()}>"Close"</button>
       </div>
     </dialog.Dialog>
   }

@@ -29,7 +29,7 @@ pub view Passes() {
 view Pager() {
   <div class="pager">
     if browsing.shown != browsing.current {
-      <button class="ghost small" on.click={browsing.show(browsing.current)}>"Now"</button>
+      <button class="ghost small" on.click={browsing.follow_the_clock()}>"Now"</button>
     }
     <button
       class="ghost icon small"

@@ -1,5 +1,6 @@
 // The clock, its controls and the score.
 import icons { Icon }
+import ./nights { NightMenu }
 import ../rules/ticks
 import ../state/playback
 import ../state/shift
@@ -8,7 +9,7 @@ pub view TopBar() {
   <header class="top-bar">
     <hgroup>
       <h1><Icon name={icons.satellite_dish}/>"Satellite Pass Console"</h1>
-      <p>"Cape Tern station, night {shift.tonight.number}, until 04:00"</p>
+      <p>"Cape Tern station, on shift until 04:00"</p>
     </hgroup>
     <div class="controls">
       <p class="clock" role="timer" aria-label="Station time">
@@ -17,6 +18,7 @@ pub view TopBar() {
       <Transport/>
     </div>
     <Scores/>
+    <div class="controls"><NightMenu/></div>
   </header>
 }
 

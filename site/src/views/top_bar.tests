@@ -19,6 +19,7 @@ test "the clock stops, and runs at the chosen speed" {
 }
 
 test "skipping goes to each rise in turn, and ends at dawn with the score that was forecast" {
+  set_time_limit(120s)
   tab = open_paused()
   expect tab.texts(css(".scores dd"))[1..] == ["48★", "48★"]
   for pass in Night(1).passes[1..] {

@@ -1,0 +1,41 @@
+// Starting a night again, or going on to another.
+import icons { Icon }
+import widgets/dialog
+import widgets/menus { Menu, MenuItem }
+import ../state/browsing
+import ../state/playback
+import ../state/shift
+import ./file_dialog
+
+pub fn begin(number: Int) {
+  shift.begin(number)
+  browsing.follow_the_clock()
+  file_dialog.close()
+  playback.play()
+}
+
+action ask_and_begin(number: Int) {
+  skip if running
+
+  if shift.is_over
+      or await dialog.confirm(
+        "Leave this shift?",
+        detail: "Its pictures and score won't be kept.",
+        accept: "Start night {number}",
+      ) {
+    begin(number)
+  }
+}
+
+pub view NightMenu() {
+  live number = shift.tonight.number
+
+  <Menu>
+    view label() { "Night {@number}" <Icon name={icons.chevron_down}/> }
+    <MenuItem on.click={ask_and_begin(@number)}>"Start this night again"</MenuItem>
+    <MenuItem on.click={ask_and_begin(@number + 1)}>"Next night"</MenuItem>
+    <MenuItem disabled={@number == 1} on.click={ask_and_begin(@number - 1)}>
+      "Previous night"
+    </MenuItem>
+  </Menu>
+}

@@ -1,0 +1,23 @@
+import test_tabs { css }
+import ../drawing/darkroom { Darkroom }
+import ../operator { NoPaint, open_paused, skip_passes, time_on }
+
+with test_tabs, Darkroom = NoPaint {}
+
+test "starting again asks first, and then forgets the orders" {
+  set_time_limit(120s)
+  tab = open_paused()
+  tab.click("Jam the dish")
+  tab.click("Later passes")
+  skip_passes(tab, 1)
+  tab.click("Night 1")
+  tab.click("Start this night again")
+  tab.click("Cancel")
+  expect time_on(tab) == "22:07:30" and tab.is_visible("Free the dish")
+  tab.click("Night 1")
+  tab.click("Start this night again")
+  tab.click("Start night 1")
+  expect time_on(tab) == "22:04:00" and tab.is_visible("Jam the dish")
+  expect tab.texts(css(".scores dd")) == ["0★", "48★", "48★"]
+  expect tab.texts(css(".passes h2")) == ["Passes 22:01–22:24"]
+}

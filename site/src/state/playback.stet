@@ -9,7 +9,8 @@ pub const speeds = [1, 3, 10]
 const seconds_per_second = 30
 const speed_under_empty_sky = 10
 
-pub var is_playing = true
+// A shift that is picked up again waits for the operator.
+pub var is_playing = not shift.is_resumed
 pub var speed = 1
 
 // This is how far the clock is toward the next tick, from 0 to 1, so that drawings move smoothly.

@@ -1,13 +1,21 @@
 // The night that the operator is working.
+import storage
 import ../rules/forecast
 import ../rules/night { Night, dawn, handover }
+import ../rules/progress { Progress }
 import ../rules/recorder { Download }
 import ../rules/station { Order, Station, TimedOrder }
 import ../rules/tally { Tally }
 
-pub var tonight = Night(1)
-var orders: List<TimedOrder> = []
-pub var station = Station.replay(@tonight, [], handover)
+// This is only read when the page opens, so each tab works a shift of its own. It is
+// written on every tick, so a notice that saving failed could never be dismissed.
+live saved = storage.slot("shift", Progress {}, shows_notice: false)
+var opening = if @saved.value.is_playable() { @saved.value } else { Progress {} }
+pub live is_resumed = @opening != Progress {}
+
+pub var tonight = Night(@opening.night_number)
+var orders = @opening.orders
+pub var station = Station.replay(@tonight, @orders, @opening.now)
 
 // The dish is drawn gliding from here, which is where it pointed one tick ago.
 pub var previous_aim = @station.dish.aim()
@@ -31,19 +39,28 @@ pub fn begin(number: Int) {
   @orders = []
   @station = Station.replay(@tonight, [], handover)
   @previous_aim = @station.dish.aim()
+  save()
 }
 
 pub fn advance_to(tick: Int) {
+  if tick <= @now { return }
   while @station.now() < min(tick, dawn) {
     @previous_aim = @station.dish.aim()
     @station.step(@tonight)
   }
+
+  save()
 }
 
 pub fn order(given: Order) {
   if @is_over { return }
   @station.obey(given)
   @orders.push(TimedOrder { tick: @now, order: given })
+  save()
+}
+
+fn save() {
+  @saved.set(Progress { night_number: @tonight.number, now: @now, orders: @orders })
 }
 
 // Returns how the night would end after one more order.

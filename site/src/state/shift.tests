@@ -1,0 +1,43 @@
+import test_tabs { css, open_tab, wait }
+import ../drawing/darkroom { Darkroom }
+import ../operator { NoPaint, open_paused, play_for, time_on }
+
+with test_tabs, Darkroom = NoPaint {}
+
+test "a reload brings back the same shift, paused" {
+  set_time_limit(120s)
+  tab = open_paused()
+  tab.click(css(".pass.of-ember button"))
+  tab.click("Send Windward Cays first")
+  play_for(tab, 1s)
+  tab.click("Jam the dish")
+  play_for(tab, 1s)
+  before = tab.texts(css("main"))
+  tab.reload()
+  wait(1s)
+  expect tab.texts(css("main")) == before and time_on(tab) == "22:05:00"
+}
+
+test "a save that makes no sense starts the first night" {
+  set_time_limit(120s)
+  tab = open_paused()
+  tab.store(:local, "shift", each("nonsense", `{"night_number":2,"now":-5,"orders":[]}`))
+  tab.reload()
+  expect tab.is_visible("Night 1") and time_on(tab) == "22:04:00"
+}
+
+test "two tabs don't disturb each other" {
+  set_time_limit(120s)
+  first = open_paused()
+  second = open_tab("/")
+  second.click("Jam the dish")
+  play_for(first, 1s)
+  expect first.is_visible("Locked on Petrel") and second.is_visible("Free the dish")
+}
+
+test "the night goes on when there is no room to save it" {
+  tab = open_paused()
+  tab.set_storage_full(true)
+  play_for(tab, 2s)
+  expect time_on(tab) == "22:05:00"
+}

@@ -2,7 +2,10 @@ import widgets/dialog { ConfirmDialog }
 import widgets/tooltips { Tooltips }
 import ./drawing/darkroom { Darkroom, Painter }
 import ./views/downlink { Downlink }
+import ./state/commands
 import ./state/shift
+import ./views/alarms { Alarms }
+import ./views/help { Help }
 import ./views/dawn_report { DawnReport }
 import ./views/dish_panel { DishPanel }
 import ./views/file_dialog { FileDialog }
@@ -16,7 +19,7 @@ import ./views/top_bar { TopBar }
 with Darkroom = Painter {}
 
 view Page() {
-  <div class="console dark">
+  <div class="console dark" on.keydown={commands.press(event)}>
     <TopBar/>
     <main class="panels">
       <DishPanel/>
@@ -28,7 +31,9 @@ view Page() {
     </main>
     <FileDialog/>
     if shift.is_over { <DawnReport/> }
+    if commands.shows_help { <Help/> }
     <ConfirmDialog/>
+    <Alarms/>
     <Tooltips/>
   </div>
 }

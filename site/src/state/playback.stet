@@ -1,6 +1,7 @@
 // How fast the night goes by.
 import ../rules/night { dawn }
 import ../rules/ticks
+import ./commands
 import ./shift
 
 pub const speeds = [1, 3, 10]
@@ -29,7 +30,7 @@ pub fn skip_to_next_pass() {
 }
 
 task keep_time {
-  run while @is_running
+  run while @is_running and not commands.shows_help
 
   var last_frame = await Window.next_frame()
   loop {

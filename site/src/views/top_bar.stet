@@ -2,6 +2,7 @@
 import icons { Icon }
 import ./nights { NightMenu }
 import ../rules/ticks
+import ../state/commands
 import ../state/playback
 import ../state/shift
 
@@ -9,7 +10,7 @@ pub view TopBar() {
   <header class="top-bar">
     <hgroup>
       <h1><Icon name={icons.satellite_dish}/>"Satellite Pass Console"</h1>
-      <p>"Cape Tern station, on shift until 04:00"</p>
+      <p>"One dish, five satellites. Get the pictures home before the recorders fill."</p>
     </hgroup>
     <div class="controls">
       <p class="clock" role="timer" aria-label="Station time">
@@ -18,7 +19,9 @@ pub view TopBar() {
       <Transport/>
     </div>
     <Scores/>
-    <div class="controls"><NightMenu/></div>
+    <div class="controls">
+      <NightMenu/><button on.click={commands.show_help(true)}>"How it works"</button>
+    </div>
   </header>
 }
 

@@ -1,0 +1,36 @@
+import test_tabs { css, wait }
+import ./drawing/darkroom { Darkroom }
+import ./operator { NoPaint, open_paused, skip_passes, time_on }
+
+with test_tabs, Darkroom = NoPaint {}
+
+test "the keys do what the guide says, and the clock waits while it is read" {
+  set_time_limit(120s)
+  tab = open_paused()
+  tab.press("j")
+  expect tab.is_visible("Free the dish")
+  tab.press("n")
+  tab.press("p")
+  tab.press("?")
+  wait(2s)
+  tab.click("Back to the dish")
+  expect time_on(tab) == "22:07:30"
+  wait(2s)
+  expect time_on(tab).starts_with("22:08")
+}
+
+test "an overflow is announced once, when the time that was predicted has come" {
+  set_time_limit(120s)
+  tab = open_paused()
+  skip_passes(tab, 4)
+  expect tab.count(css(".toast")) == 0
+  skip_passes(tab, 1)
+  expect tab.has_text(css(".toast"), "Ember's recorder overflowed, and Tinder Flats is lost.")
+  tab.reload()
+  expect tab.count(css(".toast")) == 0
+}
+
+test "the console survives an operator who presses things at random" {
+  set_time_limit(240s)
+  open_paused().run_random_steps(60)
+}

@@ -1,0 +1,28 @@
+// Tells the operator when a picture is lost, wherever on the page she is looking.
+import widgets/toasts { ToastList }
+import ../rules/fleet { Picture }
+import ../state/shift
+
+pub view Alarms() {
+  var announced = shift.so_far.lost
+
+  task announce_overflows {
+    restart on shift.so_far.lost
+
+    lost = shift.station.journal.filter_map(entry => if entry.event is :lost(picture) {
+      some(picture)
+    } else {
+      none
+    })
+
+    if lost.size > @announced { toasts.show(describe(lost[@announced..]), kind: :warning) }
+    @announced = lost.size
+  }
+
+  <ToastList/>
+}
+
+fn describe(lost: [Picture]) -> Text {
+  [picture] = lost else return "{lost.size} pictures were lost to full recorders."
+  "{picture.satellite.title}'s recorder overflowed, and {picture.title} is lost."
+}

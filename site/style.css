@@ -27,7 +27,8 @@
 .of-floe { --own: #74bfff; }
 .of-barley { --own: #bfe060; }
 
-.console { max-width: 1640px; margin: 0 auto; padding: 0 0.75rem 2rem; }
+.console { max-width: 1640px; margin: 0 auto; padding: 0 0.75rem 4.5rem; }
+.toasts { --toasts-inset: auto 1rem 4rem auto; }
 
 dt { font-size: 0.72rem; color: var(--muted-foreground); white-space: nowrap; }
 dd { margin: 0; font-family: var(--figures); font-weight: 600; }
@@ -56,3 +57,8 @@ dd { margin: 0; font-family: var(--figures); font-weight: 600; }
 .legend i { width: 0.55rem; height: 0.55rem; border-radius: 2px; }
 
 dialog .panel { padding: 0; border: 0; background: none; }
+
+@media (max-width: 1080px) {
+  .panels { grid-template-columns: repeat(auto-fit, minmax(min(22rem, 100%), 1fr)); }
+  .panels > :first-child { grid-column: 1 / -1; }
+}

@@ -2,9 +2,11 @@ import test_tabs { css, wait }
 import ./drawing/darkroom { Darkroom }
 import ./operator { NoPaint, open_paused, skip_passes, time_on }
 
-with test_tabs, Darkroom = NoPaint {}
+// `stet eval` uses this line too, so it leaves the real darkroom in place for screenshots.
+with test_tabs
 
-test "the keys do what the guide says, and the clock waits while it is read" {
+test "the keys do what the guide says, and the clock waits while it is read"
+    with Darkroom = NoPaint {} {
   set_time_limit(120s)
   tab = open_paused()
   tab.press("j")
@@ -19,7 +21,8 @@ test "the keys do what the guide says, and the clock waits while it is read" {
   expect time_on(tab).starts_with("22:08")
 }
 
-test "an overflow is announced once, when the time that was predicted has come" {
+test "an overflow is announced once, when the time that was predicted has come"
+    with Darkroom = NoPaint {} {
   set_time_limit(120s)
   tab = open_paused()
   skip_passes(tab, 4)
@@ -30,7 +33,17 @@ test "an overflow is announced once, when the time that was predicted has come" 
   expect tab.count(css(".toast")) == 0
 }
 
-test "the console survives an operator who presses things at random" {
+test "the console survives an operator who presses things at random" with Darkroom = NoPaint {} {
   set_time_limit(240s)
   open_paused().run_random_steps(60)
+}
+
+test "the console fits a phone, a tablet and a laptop" {
+  set_time_limit(120s)
+  tab = open_paused()
+  skip_passes(tab, 2)
+  for width in [360, 820, 1280] {
+    tab.resize(width, 800)
+    expect not tab.overflows_horizontally(css("html"))
+  }
 }

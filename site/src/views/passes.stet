@@ -57,7 +57,9 @@ view PassRow(pass: Pass, group: Group) {
   <div class="pass of-{pass.satellite.name}">
     <p>
       <b class="own">{pass.satellite.title}</b>
-      <small>"{pass.peak() / degree}° high, gets {ticks.length(@served)}"</small>
+      <small>
+        "{pass.peak() / degree}° high, gets {if @served == 0 { "no time" } else { ticks.length(@served) }}"
+      </small>
     </p>
     if @is_contested {
       <GiveButton pass={pass}/>

@@ -1,5 +1,5 @@
 // Everything that has happened tonight, to search and filter.
-import extra/data_table { DataTable, Query, column }
+import extra/data_table { Query, column }
 import ../rules/logbook
 import ../state/shift
 
@@ -18,6 +18,8 @@ pub view StationLog() {
 
   <section class="panel log" aria-label="Station log">
     <h2>"Station log"</h2>
-    <DataTable table={@table} label="Log"/>
+    <data_table.Toolbar table={@table}/>
+    <data_table.Table table={@table} label="Log" cards={false}/>
+    <data_table.Footer table={@table}/>
   </section>
 }

@@ -1,4 +1,8 @@
 .timeline { grid-column: 1 / -1; gap: 0.25rem; }
+.legend { margin: 0 auto 0 0.5rem; }
+.key-pass { background: currentColor; opacity: 0.5; }
+.legend .key-overflow { border-radius: 50%; background: var(--missing); }
+
 .scroller { overflow-x: auto; }
 .chart { --labels: 3.4rem; position: relative; display: grid; gap: 3px; min-width: 44rem; padding-top: 1.1rem; }
 

@@ -14,8 +14,18 @@ pub view Timeline() {
   <section class="panel timeline" aria-label="Tonight">
     <header>
       <h2>"How the recorders fill tonight"</h2>
+      <ul class="legend">
+        <li><i class="key-pass"></i>"Pass"</li>
+        <li><i class="key-overflow"></i>"No room for a picture"</li>
+      </ul>
       <p class="outlook">
-        if shift.is_over { "In the end: " } else { "By 04:00 on this plan: " }
+        if shift.is_over {
+          "In the end: "
+        } else if shift.station.is_jammed {
+          "If the dish stays jammed: "
+        } else {
+          "By 04:00 on this plan: "
+        }
         <b class="success">"{shift.expected.home} home"</b>", "
         <b class.danger={shift.expected.lost > 0}>"{shift.expected.lost} lost to overflow"</b>
         ", {shift.expected.on_board} still on board"

@@ -12,7 +12,7 @@ pub view TopBar() {
       <h1><Icon name={icons.satellite_dish}/>"Satellite Pass Console"</h1>
       <p>"One dish, five satellites. Get the pictures home before the recorders fill."</p>
     </hgroup>
-    <div class="controls">
+    <div class="controls time">
       <p class="clock" role="timer" aria-label="Station time">
         {ticks.clock(shift.now)}<small>":{ticks.seconds(shift.now)}"</small>
       </p>

@@ -62,6 +62,17 @@ pub fn Dish.step(edit self, target: Target?, is_jammed: Bool) {
   claim angle_between(old @aim(), @aim()) <= turn_per_tick
   claim if is_jammed { @aim() == old @aim() and @activity() == :jammed }
 
+  // The stints are a true record, so what is claimed of them holds of what the dish really did.
+  claim if @activity() == old @activity() {
+    @past == old @past
+      and @current.from == old @current.from
+      and @current.first_aim == old @current.first_aim
+  } else {
+    @past == old @past + [old @current]
+      and @current.from == old @current.until
+      and @current.first_aim == old @aim()
+  }
+
   // It only serves a satellite that is up, and that it is pointing straight at.
   claim if @activity() is :serving(satellite) {
     target == Target { satellite, aim: @aim(), is_up: true }

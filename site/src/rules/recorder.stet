@@ -101,7 +101,8 @@ pub fn Recorder.clear_finished(edit self) -> Picture? {
 
 // Moves a file to just before another, or to the end. Nothing moves if either has been cleared.
 pub fn Recorder.reorder(edit self, id: Int, before: Int?) {
-  claim is_permutation(@queue, old @queue)
+  claim is_permutation(@queue, old @queue) and @cleared == old @cleared
+  claim @on_the_ground() == old @on_the_ground()
 
   from = @place_of(id) else return
   gap = if before is some(other) { @place_of(other) else return } else { @queue.size }

@@ -72,6 +72,13 @@ pub fn Station.latest_request(self, id: Int) -> (Int, List<Run>)? {
 }
 
 pub fn Station.obey(edit self, order: Order) {
+  // An order can't move the dish, clear a file or bring down a piece by itself.
+  claim @dish == old @dish
+  claim every satellite: Satellite {
+    @recorder(satellite).cleared == old @recorder(satellite).cleared
+      and @received_from(satellite) == old @received_from(satellite)
+  }
+
   match order {
     :give(pass) => @plan.give(pass)
     :reorder(satellite, id, before) => @recorders[Int(satellite)].reorder(id, before)
@@ -87,6 +94,8 @@ fn Station.run_until(edit self, night: Night, tick: Int) {
 }
 
 pub fn Station.step(edit self, night: Night) {
+  claim @now() == old @now() + 1
+
   // Nothing reaches the ground from any satellite but the one that the dish is serving.
   claim every satellite: Satellite {
     @dish.activity() == :serving(satellite)
@@ -116,6 +125,7 @@ fn target_of(pass: Pass, tick: Int) -> Target {
 }
 
 fn Station.take_pictures(edit self, pictures: [Picture], tick: Int) {
+  claim @dish == old @dish
   claim every satellite: Satellite { @received_from(satellite) == old @received_from(satellite) }
 
   while pictures.get(@pictures_taken) is some(picture) and picture.taken_at <= tick {

@@ -18,7 +18,7 @@ var orders = @opening.orders
 pub var station = Station.replay(@tonight, @orders, @opening.now)
 
 // The dish is drawn gliding from here, which is where it pointed one tick ago.
-pub var previous_aim = @station.dish.aim()
+pub var previous_aim = Station.replay(@tonight, @orders, @opening.now - 1).dish.aim()
 
 pub live now = @station.now()
 pub live last_tick = @now - 1
@@ -37,9 +37,8 @@ pub fn file(id: Int) -> Download? {
 pub fn begin(number: Int) {
   @tonight = Night(number)
   @orders = []
-  @station = Station.replay(@tonight, [], handover)
-  @previous_aim = @station.dish.aim()
-  save()
+  @station = Station()
+  advance_to(handover)
 }
 
 pub fn advance_to(tick: Int) {

@@ -61,3 +61,11 @@ test "the operator is told when the dish is wasted on an empty recorder" {
   play_for(tab, 16s)
   expect tab.is_visible("Petrel has nothing left to send")
 }
+
+test "the dish is drawn pointing along the beam" {
+  tab = open_paused()
+  feed = css(".antenna .lamp[r='3.2']")
+  (x, y) =
+    (tab.attribute(feed, "cx")?.to_float() else 0.0, tab.attribute(feed, "cy")?.to_float() else 0.0)
+  expect x > 320.0 and ((y - 286.0) / (x - 320.0)).is_near((171.9 - 286.0) / (568.5 - 320.0), 0.001)
+}

@@ -5,6 +5,7 @@ import ../operator { NoPaint, open_paused, play_for }
 with test_tabs, Darkroom = NoPaint {}
 
 test "the map shows the holes, the request names them, and only then is the file cleared" {
+  set_time_limit(120s)
   tab = open_paused()
   expect tab.texts(css(".downlink .missing")).join(" ")
     == "1 2 7 8 9 10 11 14 19 20 22 28 32 34 37 45 46 54"

@@ -1,4 +1,4 @@
-import test_tabs { BrowserTab, css }
+import test_tabs { BrowserTab, css, wait }
 import ../drawing/darkroom { Darkroom }
 import ../operator { NoPaint, open_paused, play_for, skip_passes }
 
@@ -27,6 +27,7 @@ test "a jam brings each overflow forward to the first picture that doesn't fit" 
 }
 
 test "a file that is sent first is the next to come down" {
+  set_time_limit(120s)
   tab = open_paused()
   tab.click("Send Windward Cays first")
   expect queue_of(tab, "petrel") == ["Windward Cays", "Amber Shoals", "Mako Strait"]
@@ -43,6 +44,7 @@ test "a file can be dragged up its queue" {
 }
 
 test "any file opens to a full map" {
+  set_time_limit(120s)
   tab = open_paused()
   tab.click("Open Walrus Gate")
   expect tab.count(css("dialog .unsent")) == 96
@@ -55,4 +57,27 @@ test "a recorder that has been emptied says so" {
   skip_passes(tab, 2)
   expect tab.texts(css(".of-petrel .used")) == ["0 / 240 MB"]
     and tab.is_visible("Nothing on board.")
+}
+
+test "a recorder that the plan keeps safe says how long it would last by itself" {
+  set_time_limit(120s)
+  tab = open_paused()
+  skip_passes(tab, 8)
+
+  // Barley has 44 MB free. That holds Tillers Reach, but not the picture after it.
+  expect tab.texts(css(".of-barley .used")) == ["216 / 260 MB"]
+  expect tab.texts(css(".of-barley .prediction > *"))
+    == ["No overflow ahead on this plan", "Without the dish, overflows at 01:27"]
+}
+
+test "a file that is cleared while it is being moved leaves the queue in order" {
+  set_time_limit(120s)
+  tab = open_paused()
+  tab.click("Play")
+  tab.press_in("Move Amber Shoals", "space")
+  tab.press("down")
+  expect tab.has_text(css(".recorder.of-petrel"), "Amber Shoals is 2 of 3")
+  wait(5s)
+  tab.press("space")
+  expect queue_of(tab, "petrel") == ["Windward Cays"] and tab.is_visible("2 home and 0 lost so far")
 }

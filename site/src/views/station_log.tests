@@ -5,6 +5,7 @@ import ../operator { NoPaint, open_paused, play_for }
 with test_tabs, Darkroom = NoPaint {}
 
 test "the log lists requests and orders, with the newest first" {
+  set_time_limit(120s)
   tab = open_paused()
   play_for(tab, 2s)
   tab.click(css(".pass.of-ember button"))

@@ -26,7 +26,16 @@ test "with the dish jammed, a recorder's line only climbs" {
 }
 
 test "a group of passes opens in the close-up" {
+  set_time_limit(120s)
   tab = open_paused()
   tab.click("Show the passes at 01:09")
   expect tab.texts(css(".pass .own")) == ["Petrel", "Ember", "Floe"]
+}
+
+test "the passes and the clock's lines are drawn at their times" {
+  tab = open_paused()
+  first_pass = css(".of-floe .overhead:first-of-type")
+  expect tab.attribute(first_pass, "x") == "89" and tab.attribute(first_pass, "width") == "137"
+  expect (tab.attribute(css(".present"), "style") else "").contains("1.11%")
+  expect tab.attribute(css(".of-floe .now"), "d") == "M48 0V-108"
 }

@@ -30,3 +30,15 @@ expect next_overflow(
   :petrel,
   0,
 )?.taken_at == 200
+
+test "a recorder that is filled to the brim hasn't overflowed" {
+  // Ten small pictures make exactly 240 pieces.
+  night = Night {
+    ..busy_night(),
+    passes: [],
+    pictures: List.filled_by(11, id => picture(id, taken_at: id)),
+  }
+
+  expect overflow_if_unheard(Station(), night, :petrel) == 10
+  expect next_overflow(foresee(night, []), :petrel, 0)?.taken_at == 10
+}

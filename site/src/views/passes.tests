@@ -61,3 +61,11 @@ test "after looking ahead, the panel follows the clock again once that has caugh
   skip_passes(tab, 5)
   expect tab.texts(css(".passes h2")) == ["Passes 23:35–23:57"]
 }
+
+test "a button's tip says how many pictures will be lost after it is pressed" {
+  tab = open_paused()
+  tip = tab.attribute(css(".pass.of-ember button"), "data-tip")
+  tab.click(css(".pass.of-ember button"))
+  lost = tab.count(css(".overflow"))
+  expect lost != 7 and tip == "Pictures lost by dawn: {lost} if you do, 7 if you don't"
+}

@@ -41,6 +41,7 @@ pub spec fn Recorder.on_the_ground(self) -> Int {
 
 // Returns false if the recorder overflows. The new picture is then lost, and the old ones are kept.
 pub fn Recorder.store(edit self, picture: Picture) -> Bool {
+  claim @taken == old @taken + [picture]
   claim result == (old @used() + picture.size() <= @capacity)
   claim if result { @lost == old @lost } else { @queue == old @queue }
   claim @on_the_ground() == old @on_the_ground()
@@ -63,6 +64,7 @@ pub fn Recorder.next_to_send(self) -> Size? {
 
 // Sends one piece, and returns the id of the picture that it belongs to.
 pub fn Recorder.send(edit self, is_heard: Bool) -> Int? {
+  claim @taken == old @taken
   claim is_heard or @on_the_ground() == old @on_the_ground()
 
   at = try @next_to_send()
@@ -72,6 +74,7 @@ pub fn Recorder.send(edit self, is_heard: Bool) -> Int? {
 
 // Makes a repeat request for the first file that needs one.
 pub fn Recorder.request_repeat(edit self) -> Request? {
+  claim @taken == old @taken
   claim @on_the_ground() == old @on_the_ground()
   claim (result is none) == every file in old @queue { not file.pieces.needs_request() }
   claim if result is some(request) {
@@ -87,6 +90,7 @@ pub fn Recorder.request_repeat(edit self) -> Request? {
 
 // Clears the first file that is whole on the ground, which frees its room.
 pub fn Recorder.clear_finished(edit self) -> Picture? {
+  claim @taken == old @taken
   claim @on_the_ground() == old @on_the_ground()
   claim (result is none) == every file in old @queue { not file.pieces.is_complete() }
 
@@ -101,6 +105,7 @@ pub fn Recorder.clear_finished(edit self) -> Picture? {
 
 // Moves a file to just before another, or to the end. Nothing moves if either has been cleared.
 pub fn Recorder.reorder(edit self, id: Int, before: Int?) {
+  claim @taken == old @taken
   claim is_permutation(@queue, old @queue) and @cleared == old @cleared
   claim @on_the_ground() == old @on_the_ground()
 

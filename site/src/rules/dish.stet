@@ -1,6 +1,7 @@
 // The one dish. It can be sent anywhere at any tick, and keeps its own rules whatever it is told.
-import ./aim { Aim, angle_between, degree, turn_per_tick }
+import ./aim { Aim, degree, is_within_reach }
 import ./fleet { Satellite }
+import ./ticks { tick_seconds }
 
 // After a turn, the dish has to hold steady for this many ticks before it can hear anything.
 pub const settling_ticks = 4
@@ -14,9 +15,10 @@ pub type Activity = idle | jammed | turning(Satellite) | waiting(Satellite) | se
 // One thing that the dish did, from the start of the tick `from` to the start of `until`.
 pub data Stint { activity: Activity, from: Int, until: Int, first_aim: Aim, last_aim: Aim }
 
+// The rule has its own figure, so that it doesn't follow a change to `settling_ticks`.
 spec fn leaves_time_to_turn(earlier: Stint, later: Stint) -> Bool {
-  gap = later.from - earlier.until
-  gap >= settling_ticks and gap * turn_per_tick >= angle_between(earlier.last_aim, later.first_aim)
+  seconds = (later.from - earlier.until) * tick_seconds
+  seconds >= 20 and is_within_reach(earlier.last_aim, later.first_aim, seconds)
 }
 
 pub type Dish {
@@ -31,8 +33,11 @@ pub type Dish {
   claim every stint in @past { are_apart(stint, @current) }
   // The rest is what the next contact relies on.
   claim every stint in @past {
-    (@current.until - stint.until) * turn_per_tick
-      >= angle_between(stint.last_aim, @current.last_aim)
+    is_within_reach(
+      stint.last_aim,
+      @current.last_aim,
+      (@current.until - stint.until) * tick_seconds,
+    )
   }
   claim every stint in @past { stint.until <= @current.from }
   claim 0 <= @steady_ticks and @current.from <= @current.until
@@ -54,12 +59,21 @@ pub fn Dish.new() -> Dish {
 
 pub fn Dish.aim(self) -> Aim { @current.last_aim }
 pub fn Dish.activity(self) -> Activity { @current.activity }
-pub fn Dish.stints(self) -> List<Stint> { @past + [@current] }
+
+// This is the record that the charts are drawn from.
+pub fn Dish.stints(self) -> List<Stint> {
+  claim result.last() == @current and result[..result.size - 1] == @past
+  claim every later in 0..result.size {
+    every earlier in 0..later { are_apart(result[earlier], result[later]) }
+  }
+
+  @past + [@current]
+}
 
 // Spends one tick on the target, or on parking if there is none.
 pub fn Dish.step(edit self, target: Target?, is_jammed: Bool) {
   claim @current.until == old @current.until + 1
-  claim angle_between(old @aim(), @aim()) <= turn_per_tick
+  claim is_within_reach(old @aim(), @aim(), tick_seconds)
   claim if is_jammed { @aim() == old @aim() and @activity() == :jammed }
 
   // The stints are a true record, so what is claimed of them holds of what the dish really did.

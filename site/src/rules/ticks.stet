@@ -5,6 +5,9 @@ pub const per_minute = 60 / tick_seconds
 pub const per_hour = 60 * per_minute
 const first_hour = 22
 
+// The seconds in the dish's rules are the ones that the clock shows.
+claim per_minute * tick_seconds == 60 and per_hour * tick_seconds == 3600
+
 // Returns the time of day, as in "22:07".
 pub fn clock(tick: Int) -> Text {
   "{((first_hour + tick / per_hour) % 24).zero_pad(2)}:{(tick / per_minute % 60).zero_pad(2)}"

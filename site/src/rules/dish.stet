@@ -12,6 +12,10 @@ pub data Target { satellite: Satellite, aim: Aim, is_up: Bool }
 
 pub type Activity = idle | jammed | turning(Satellite) | waiting(Satellite) | serving(Satellite)
 
+pub spec fn Activity.is_for(self, satellite: Satellite) -> Bool {
+  self == :turning(satellite) or self == :waiting(satellite) or self == :serving(satellite)
+}
+
 // One thing that the dish did, from the start of the tick `from` to the start of `until`.
 pub data Stint { activity: Activity, from: Int, until: Int, first_aim: Aim, last_aim: Aim }
 
@@ -70,26 +74,37 @@ pub fn Dish.stints(self) -> List<Stint> {
   @past + [@current]
 }
 
+// The stints are a true record, so what is claimed of them holds of what the dish really did.
+pub spec fn Dish.is_one_tick_after(self, before: Dish) -> Bool {
+  is_recorded = if @activity() == before.activity() {
+    @past == before.past
+      and @current.from == before.current.from
+      and @current.first_aim == before.current.first_aim
+  } else {
+    @past == before.past + [before.current]
+      and @current.from == before.current.until
+      and @current.first_aim == before.aim()
+  }
+
+  is_recorded
+    and @current.until == before.current.until + 1
+    and is_within_reach(before.aim(), @aim(), tick_seconds)
+}
+
 // Spends one tick on the target, or on parking if there is none.
 pub fn Dish.step(edit self, target: Target?, is_jammed: Bool) {
-  claim @current.until == old @current.until + 1
-  claim is_within_reach(old @aim(), @aim(), tick_seconds)
-  claim if is_jammed { @aim() == old @aim() and @activity() == :jammed }
-
-  // The stints are a true record, so what is claimed of them holds of what the dish really did.
-  claim if @activity() == old @activity() {
-    @past == old @past
-      and @current.from == old @current.from
-      and @current.first_aim == old @current.first_aim
-  } else {
-    @past == old @past + [old @current]
-      and @current.from == old @current.until
-      and @current.first_aim == old @aim()
-  }
+  claim @is_one_tick_after(old self)
+  claim (@activity() == :jammed) == is_jammed
+  claim if is_jammed { @aim() == old @aim() }
 
   // It only serves a satellite that is up, and that it is pointing straight at.
   claim if @activity() is :serving(satellite) {
     target == Target { satellite, aim: @aim(), is_up: true }
+  }
+
+  // A dish that is free is busy with its target, and turns toward it at full speed.
+  claim if not is_jammed and target is some(goal) {
+    @activity().is_for(goal.satellite) and @aim() == (old @aim()).toward(goal.aim)
   }
 
   aim = if is_jammed { @aim() } else { @aim().toward(target?.aim else parked) }

@@ -79,6 +79,10 @@ pub fn Station.obey(edit self, order: Order) {
       and @received_from(satellite) == old @received_from(satellite)
   }
 
+  // Each order takes effect, and only its own.
+  claim @is_jammed == (order == :jam or (old @is_jammed and order != :free))
+  claim if order is :give(pass) { @plan.given.last() == pass } else { @plan == old @plan }
+
   match order {
     :give(pass) => @plan.give(pass)
     :reorder(satellite, id, before) => @recorders[Int(satellite)].reorder(id, before)
@@ -94,7 +98,26 @@ fn Station.run_until(edit self, night: Night, tick: Int) {
 }
 
 pub fn Station.step(edit self, night: Night) {
-  claim @now() == old @now() + 1
+  spec tick_played = old @now()
+  claim @dish.is_one_tick_after(old @dish)
+  claim @is_jammed == old @is_jammed and @plan == old @plan
+
+  // The dish stays still while it is jammed.
+  claim (@dish.activity() == :jammed) == @is_jammed
+  claim if @is_jammed { @dish.aim() == old @dish.aim() }
+
+  // Otherwise it goes to the pass that the plan picks.
+  claim if not @is_jammed and @plan.holder(night.passes, tick_played) is some(id) {
+    @dish.activity().is_for(night.passes[id].satellite)
+  }
+
+  // It serves a satellite only while it points at that satellite's place in the sky.
+  claim if @dish.activity() is :serving(satellite) {
+    @sender is some(id)
+      and @plan.holder(night.passes, tick_played) == id
+      and night.passes[id].satellite == satellite
+      and night.passes[id].aim_at(tick_played) == @dish.aim()
+  }
 
   // Nothing reaches the ground from any satellite but the one that the dish is serving.
   claim every satellite: Satellite {
@@ -124,8 +147,15 @@ fn target_of(pass: Pass, tick: Int) -> Target {
   }
 }
 
+spec fn Station.has_controls_of(self, other: Station) -> Bool {
+  @dish == other.dish
+    and @plan == other.plan
+    and @is_jammed == other.is_jammed
+    and @sender == other.sender
+}
+
 fn Station.take_pictures(edit self, pictures: [Picture], tick: Int) {
-  claim @dish == old @dish
+  claim @has_controls_of(old self)
   claim every satellite: Satellite { @received_from(satellite) == old @received_from(satellite) }
 
   while pictures.get(@pictures_taken) is some(picture) and picture.taken_at <= tick {
@@ -136,7 +166,7 @@ fn Station.take_pictures(edit self, pictures: [Picture], tick: Int) {
 }
 
 fn Station.listen(edit self, night: Night, pass: Pass, tick: Int) {
-  claim @dish == old @dish
+  claim @has_controls_of(old self)
   claim every satellite: Satellite {
     @dish.activity() == :serving(satellite)
       or @received_from(satellite) == old @received_from(satellite)

@@ -10,6 +10,8 @@ import ./ticks { per_minute }
 pub const handover = 4 * per_minute
 pub const dawn = 6 * ticks.per_hour
 
+pub type Noise = List<Percent> where it.size > 0
+
 pub data Night {
   number: Int,
   // These two are in order of time, and an id is a place in its list.
@@ -17,7 +19,7 @@ pub data Night {
   pictures: List<Picture>,
   showers: List<Shower>,
   // A piece gets through if the signal is above the noise. This list repeats through the night.
-  noise: List<Int>,
+  noise: Noise,
 }
 
 // This was picked so that the first night opens with a high pass in clear weather.
@@ -45,8 +47,16 @@ pub fn Night.quality(self, pass: Pass, tick: Int) -> Percent {
 }
 
 // The noise depends on the moment alone, so an order never changes the luck of a later pass.
+fn Night.noise_at(self, tick: Int, slot: Int) -> Percent {
+  @noise[(tick * signal.pieces_per_tick + slot) % @noise.size]
+}
+
 pub fn Night.gets_through(self, pass: Pass, tick: Int, slot: Int) -> Bool {
-  @quality(pass, tick) > @noise[(tick * signal.pieces_per_tick + slot) % @noise.size]
+  claim result
+    == (pass.aim_at(tick) is some(aim)
+      and signal.quality(aim.elevation, @rain_at(tick)) > @noise_at(tick, slot))
+
+  @quality(pass, tick) > @noise_at(tick, slot)
 }
 
 // The satellites begin in two bunches, this many minutes into the night, so that passes overlap.

@@ -23,22 +23,32 @@ pub fn Pieces.is_complete(self) -> Bool {
   @states.all(piece => piece == :received)
 }
 
+// A missing piece isn't sent again until it has been requested.
+pub spec fn is_due(piece: Piece) -> Bool { piece == :unsent or piece == :requested }
+
 pub fn Pieces.next_to_send(self) -> Size? {
+  claim (result is none) == every piece in @states { not is_due(piece) }
+  claim if result is some(at) { at < @states.size and is_due(@states[at]) }
+
   @states.find_where(piece => piece is :unsent | :requested)
+}
+
+// Only the piece that was sent changes, and it counts as received only if it was heard.
+pub spec fn Pieces.is_after_sending(self, before: Pieces, is_heard: Bool) -> Bool {
+  @states.size == before.states.size and every at in 0..@states.size {
+    if before.next_to_send() == at {
+      @states[at] == if is_heard { Piece.received } else { Piece.missing }
+    } else {
+      @states[at] == before.states[at]
+    }
+  }
 }
 
 // Sends the next piece, if there is one.
 pub fn Pieces.send(edit self, is_heard: Bool) {
-  claim @states.size == old @states.size
-
-  // Only the piece that was sent changes, and it counts as received only if it was heard.
-  claim every at in 0..@states.size {
-    if old @next_to_send() == at {
-      @states[at] == if is_heard { Piece.received } else { Piece.missing }
-    } else {
-      @states[at] == old @states[at]
-    }
-  }
+  claim @is_after_sending(old self, is_heard)
+  claim @count(:received)
+    == old @count(:received) + if is_heard and old @next_to_send() is not none { 1 } else { 0 }
 
   // A piece that is on the ground is never lost again.
   claim every at in 0..@states.size {

@@ -1,6 +1,6 @@
 // A satellite's recorder, which holds each picture until the ground has all of it.
 import ./fleet { Picture }
-import ./pieces { Pieces, Run, is_exact_request }
+import ./pieces { Pieces, Run, is_due, is_exact_request }
 
 pub data Download { picture: Picture, pieces: Pieces }
 pub data Request { picture: Picture, runs: List<Run> }
@@ -29,6 +29,14 @@ pub type Recorder {
     @queue.map(file => file.picture) + @cleared.map(file => file.picture) + @lost,
   )
   claim @queue.sum(file => file.size()) <= @capacity
+  // These cover any method that is added later, too.
+  claim every method { @capacity == old @capacity }
+  claim every method except [store] { @taken == old @taken and @lost == old @lost }
+  claim every method except [send] { @on_the_ground() == old @on_the_ground() }
+  claim every method except [send] {
+    if old @has_piece_due() { @has_piece_due() }
+  }
+  claim every method except [clear_finished] { @cleared == old @cleared }
 
 pub fn Recorder.new(capacity: Size) -> Recorder { Recorder { capacity } }
 
@@ -44,7 +52,6 @@ pub fn Recorder.store(edit self, picture: Picture) -> Bool {
   claim @taken == old @taken + [picture]
   claim result == (old @used() + picture.size() <= @capacity)
   claim if result { @lost == old @lost } else { @queue == old @queue }
-  claim @on_the_ground() == old @on_the_ground()
 
   has_room = @used() + picture.size() <= @capacity
   @taken.push(picture)
@@ -57,6 +64,12 @@ pub fn Recorder.store(edit self, picture: Picture) -> Bool {
   has_room
 }
 
+pub spec fn Recorder.has_piece_due(self) -> Bool {
+  any file in @queue {
+    any piece in file.pieces.states { is_due(piece) }
+  }
+}
+
 // Returns the place in the queue of the first file that has a piece to send.
 pub fn Recorder.next_to_send(self) -> Size? {
   @queue.find_where(file => file.pieces.next_to_send() is not none)
@@ -64,8 +77,21 @@ pub fn Recorder.next_to_send(self) -> Size? {
 
 // Sends one piece, and returns the id of the picture that it belongs to.
 pub fn Recorder.send(edit self, is_heard: Bool) -> Int? {
-  claim @taken == old @taken
-  claim is_heard or @on_the_ground() == old @on_the_ground()
+  claim (result is not none) == old @has_piece_due()
+  claim @on_the_ground()
+    == old @on_the_ground() + if is_heard and result is not none { 1 } else { 0 }
+
+  // Only the file whose turn it is changes, and only by that one piece.
+  claim @queue.size == old @queue.size
+  claim every at, file in old @queue {
+    if old @next_to_send() == at {
+      result == file.picture.id
+        and @queue[at].picture == file.picture
+        and @queue[at].pieces.is_after_sending(file.pieces, is_heard)
+    } else {
+      @queue[at] == file
+    }
+  }
 
   at = try @next_to_send()
   @queue[at].pieces.send(is_heard)
@@ -74,8 +100,6 @@ pub fn Recorder.send(edit self, is_heard: Bool) -> Int? {
 
 // Makes a repeat request for the first file that needs one.
 pub fn Recorder.request_repeat(edit self) -> Request? {
-  claim @taken == old @taken
-  claim @on_the_ground() == old @on_the_ground()
   claim (result is none) == every file in old @queue { not file.pieces.needs_request() }
   claim if result is some(request) {
     any file in @queue {
@@ -90,8 +114,6 @@ pub fn Recorder.request_repeat(edit self) -> Request? {
 
 // Clears the first file that is whole on the ground, which frees its room.
 pub fn Recorder.clear_finished(edit self) -> Picture? {
-  claim @taken == old @taken
-  claim @on_the_ground() == old @on_the_ground()
   claim (result is none) == every file in old @queue { not file.pieces.is_complete() }
 
   // The only copy of a piece is never deleted.
@@ -105,9 +127,7 @@ pub fn Recorder.clear_finished(edit self) -> Picture? {
 
 // Moves a file to just before another, or to the end. Nothing moves if either has been cleared.
 pub fn Recorder.reorder(edit self, id: Int, before: Int?) {
-  claim @taken == old @taken
-  claim is_permutation(@queue, old @queue) and @cleared == old @cleared
-  claim @on_the_ground() == old @on_the_ground()
+  claim is_permutation(@queue, old @queue)
 
   from = @place_of(id) else return
   gap = if before is some(other) { @place_of(other) else return } else { @queue.size }

@@ -60,6 +60,16 @@ spec fn Station.received_from(self, satellite: Satellite) -> Int {
   @recorder(satellite).on_the_ground()
 }
 
+spec fn Station.gain_since(self, before: Station, satellite: Satellite) -> Int {
+  @received_from(satellite) - before.received_from(satellite)
+}
+
+// Returns how many of a tick's two pieces would be above the noise.
+spec fn audible_slots(night: Night, pass: Pass, tick: Int) -> Int {
+  (if night.gets_through(pass, tick, 0) { 1 } else { 0 })
+    + (if night.gets_through(pass, tick, 1) { 1 } else { 0 })
+}
+
 // Returns when the last repeat request for a picture went up, and what it named.
 pub fn Station.latest_request(self, id: Int) -> (Int, List<Run>)? {
   for entry in reverse @journal {
@@ -125,6 +135,19 @@ pub fn Station.step(edit self, night: Night) {
       or @received_from(satellite) == old @received_from(satellite)
   }
 
+  // That satellite gains no more pieces than got through the noise.
+  claim if @dish.activity() is :serving(satellite) and @sender is some(id) {
+    @gain_since(old self, satellite) <= audible_slots(night, night.passes[id], tick_played)
+  }
+
+  // And it does gain, if it had a piece to send and the first one got through.
+  claim if @dish.activity() is :serving(satellite) and @sender is some(id) {
+    if (old @recorder(satellite)).has_piece_due()
+        and night.gets_through(night.passes[id], tick_played, 0) {
+      @gain_since(old self, satellite) > 0
+    }
+  }
+
   tick = @now()
   @take_pictures(night.pictures, tick)
   goal = @plan.goal(night.passes, tick)
@@ -157,6 +180,9 @@ spec fn Station.has_controls_of(self, other: Station) -> Bool {
 fn Station.take_pictures(edit self, pictures: [Picture], tick: Int) {
   claim @has_controls_of(old self)
   claim every satellite: Satellite { @received_from(satellite) == old @received_from(satellite) }
+  claim every satellite: Satellite {
+    if (old @recorder(satellite)).has_piece_due() { @recorder(satellite).has_piece_due() }
+  }
 
   while pictures.get(@pictures_taken) is some(picture) and picture.taken_at <= tick {
     has_room = @recorders[Int(picture.satellite)].store(picture)
@@ -170,6 +196,23 @@ fn Station.listen(edit self, night: Night, pass: Pass, tick: Int) {
   claim every satellite: Satellite {
     @dish.activity() == :serving(satellite)
       or @received_from(satellite) == old @received_from(satellite)
+  }
+
+  claim if @dish.activity() == :serving(pass.satellite) {
+    @gain_since(old self, pass.satellite) <= audible_slots(night, pass, tick)
+  }
+
+  claim if @dish.activity() == :serving(pass.satellite)
+      and (old @recorder(pass.satellite)).has_piece_due()
+      and night.gets_through(pass, tick, 0) {
+    @gain_since(old self, pass.satellite) > 0
+  }
+
+  // Each piece is heard just when the dish serves its satellite, and it is above its own noise.
+  claim before Recorder.send(_, is_heard) {
+    is_heard
+      == (old @dish.activity() == :serving(pass.satellite)
+        and night.gets_through(pass, tick, Recorder.send.calls.size))
   }
 
   is_served = @dish.activity() == :serving(pass.satellite)

@@ -1,8 +1,11 @@
-import ./pieces { describe_runs }
+import ./aim { Aim }
+import ./night { Noise }
+import ./pieces { Piece, describe_runs }
 import ./samples { lasting, picture }
+import ./signal { Percent, Shower }
 
 // Petrel is up in the north from tick 30 to 70, and Ember in the east from 40 to 100.
-fn two_passes(noise: List<Int> = [0]) -> Night {
+fn two_passes(noise: Noise = [0]) -> Night {
   Night {
     number: 1,
     passes: [lasting(0, 30, 70), lasting(1, 40, 100, satellite: :ember, azimuth: 90)],
@@ -48,7 +51,7 @@ test "the pieces that were sent during a jam are requested afterward" {
 }
 
 test "a piece that the noise drowns is requested at the next minute" {
-  var noise = List.filled(240, 0)
+  var noise: List<Percent> = List.filled(240, 0)
   noise[2 * 31 + 1] = 98
   expect story(play(two_passes(noise: noise), []))[..2] == ["42: repeat 4 of 0", "42: clear 0"]
 }
@@ -108,4 +111,22 @@ test "the journal tells the truth, whatever the operator does" (whims: List<(u8,
     for _ in 0..pause % 32 { step_and_check(edit station, night) }
     station.obey(order_for(whim, station))
   }
+}
+
+test "a piece gets through only if the signal, at its height and in its rain, is above the noise" {
+  // At 15 degrees the signal is 71 in clear air. At the peak of a shower of 50, it is 41.
+  low = Pass { ..lasting(0, 30, 70), track: List.filled(40, Aim { azimuth: 0, elevation: 150 }) }
+  (heaviest, noise, states) = each(
+    (0, [70, 71], [Piece.received, :missing]),
+    (0, [71, 70], [Piece.missing, :received]),
+    (50, [40, 41], [Piece.received, :missing]),
+  )
+  night = Night {
+    ..two_passes(noise: noise.map(level => Percent(level))),
+    passes: [low],
+    showers: [Shower { from: 0, until: 60, heaviest }],
+  }
+
+  expect Station.replay(night, [], 31).recorder(:petrel).queue[0].pieces.states[..3]
+    == states[..] + [Piece.unsent]
 }

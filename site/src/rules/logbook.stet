@@ -1,9 +1,10 @@
 // The station's journal, in words.
 import fields
 import ./fleet { Picture }
+import ./journal { Entry, Event }
 import ./night { Night }
 import ./pieces { describe_runs }
-import ./station { Entry, Event, Order }
+import ./station { Order }
 import ./ticks
 
 pub data Line { number: Int, time: Text, source: Text, event: Text, detail: Text }

@@ -51,7 +51,11 @@ pub spec fn Recorder.on_the_ground(self) -> Int {
 pub fn Recorder.store(edit self, picture: Picture) -> Bool {
   claim @taken == old @taken + [picture]
   claim result == (old @used() + picture.size() <= @capacity)
-  claim if result { @lost == old @lost } else { @queue == old @queue }
+  claim if result {
+    @lost == old @lost
+  } else {
+    @lost == old @lost + [picture] and @queue == old @queue
+  }
 
   has_room = @used() + picture.size() <= @capacity
   @taken.push(picture)
@@ -115,6 +119,10 @@ pub fn Recorder.request_repeat(edit self) -> Request? {
 // Clears the first file that is whole on the ground, which frees its room.
 pub fn Recorder.clear_finished(edit self) -> Picture? {
   claim (result is none) == every file in old @queue { not file.pieces.is_complete() }
+  claim @cleared.map(file => file.picture)
+    == (old @cleared).map(file => file.picture)
+      + if result is some(picture) { [picture] } else { [] }
+  claim if result is some(picture) { @taken.has(picture) }
 
   // The only copy of a piece is never deleted.
   claim every file in old @queue { file.pieces.is_complete() or @queue.has(file) }

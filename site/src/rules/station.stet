@@ -1,25 +1,17 @@
 // The whole station, moved on one tick at a time.
 import ./dish { Dish, Target }
 import ./fleet { Picture, Satellite }
+import ./journal { Entry, agrees_with, of }
 import ./night { Night }
 import ./orbit { Pass }
 import ./pieces { Run }
 import ./plan { Plan }
-import ./recorder { Recorder, Request }
+import ./recorder { Recorder }
 import ./signal
 import ./ticks
 
 pub type Order = give(pass: Int) | reorder(satellite: Satellite, id: Int, before: Int?) | jam | free
 pub data TimedOrder { tick: Int, order: Order }
-
-pub type Event =
-  | stored(Picture)
-  | lost(Picture)
-  | requested(Request)
-  | cleared(Picture)
-  | ordered(Order)
-
-pub data Entry { tick: Int, event: Event }
 
 pub type Station {
   pub readonly dish: Dish = Dish(),
@@ -34,6 +26,8 @@ pub type Station {
   pictures_taken: Int = 0,
 }
   claim @recorders.size == Satellite.all.size
+  claim every satellite: Satellite { @recorders[Int(satellite)].capacity == satellite.capacity }
+  claim every satellite: Satellite { agrees_with(@journal, satellite, @recorders[Int(satellite)]) }
 
 pub fn Station.new() -> Station {
   Station { recorders: Satellite.all.map(satellite => Recorder(satellite.capacity)) }
@@ -68,6 +62,22 @@ spec fn Station.gain_since(self, before: Station, satellite: Satellite) -> Int {
 spec fn audible_slots(night: Night, pass: Pass, tick: Int) -> Int {
   (if night.gets_through(pass, tick, 0) { 1 } else { 0 })
     + (if night.gets_through(pass, tick, 1) { 1 } else { 0 })
+}
+
+// Returns the pictures that are whole on the ground, in the order that they got there.
+pub fn Station.pictures_home(self) -> List<Picture> {
+  claim every satellite: Satellite {
+    of(satellite, result) == @recorder(satellite).cleared.map(file => file.picture)
+  }
+
+  @journal.flat_map(entry => if entry.event is :cleared(picture) { [picture] } else { [] })
+}
+
+// Returns the pictures that found their recorders full, in the order that they were taken.
+pub fn Station.pictures_lost(self) -> List<Picture> {
+  claim every satellite: Satellite { of(satellite, result) == @recorder(satellite).lost }
+
+  @journal.flat_map(entry => if entry.event is :lost(picture) { [picture] } else { [] })
 }
 
 // Returns when the last repeat request for a picture went up, and what it named.
@@ -177,18 +187,28 @@ spec fn Station.has_controls_of(self, other: Station) -> Bool {
     and @sender == other.sender
 }
 
-fn Station.take_pictures(edit self, pictures: [Picture], tick: Int) {
-  claim @has_controls_of(old self)
-  claim every satellite: Satellite { @received_from(satellite) == old @received_from(satellite) }
-  claim every satellite: Satellite {
-    if (old @recorder(satellite)).has_piece_due() { @recorder(satellite).has_piece_due() }
+// No piece has come down, and each satellite that had something to send still has.
+spec fn Station.has_pieces_of(self, before: Station) -> Bool {
+  every satellite: Satellite {
+    @received_from(satellite) == before.received_from(satellite)
+      and (@recorder(satellite).has_piece_due() or not before.recorder(satellite).has_piece_due())
   }
+}
+
+fn Station.take_pictures(edit self, pictures: [Picture], tick: Int) {
+  claim @has_controls_of(old self) and @has_pieces_of(old self)
 
   while pictures.get(@pictures_taken) is some(picture) and picture.taken_at <= tick {
-    has_room = @recorders[Int(picture.satellite)].store(picture)
-    @journal.push(Entry { tick, event: if has_room { :stored(picture) } else { :lost(picture) } })
-    @pictures_taken += 1
+    @take_picture(picture, tick)
   }
+}
+
+fn Station.take_picture(edit self, picture: Picture, tick: Int) {
+  claim @has_controls_of(old self) and @has_pieces_of(old self)
+
+  has_room = @recorders[Int(picture.satellite)].store(picture)
+  @journal.push(Entry { tick, event: if has_room { :stored(picture) } else { :lost(picture) } })
+  @pictures_taken += 1
 }
 
 fn Station.listen(edit self, night: Night, pass: Pass, tick: Int) {
@@ -216,19 +236,35 @@ fn Station.listen(edit self, night: Night, pass: Pass, tick: Int) {
   }
 
   is_served = @dish.activity() == :serving(pass.satellite)
-  edit recorder = @recorders[Int(pass.satellite)]
 
   // Repeat requests go up when a contact begins, and once a minute after that.
   if is_served and (tick - @dish.current.from) % ticks.per_minute == 0 {
-    while recorder.request_repeat() is some(request) {
-      @journal.push(Entry { tick, event: :requested(request) })
-    }
+    @request_repeats(pass.satellite, tick)
   }
 
   for slot in 0..signal.pieces_per_tick {
-    @last_sent = recorder.send(is_served and night.gets_through(pass, tick, slot)) else break
-    if recorder.clear_finished() is some(picture) {
-      @journal.push(Entry { tick, event: :cleared(picture) })
-    }
+    is_heard = is_served and night.gets_through(pass, tick, slot)
+    @last_sent = @recorders[Int(pass.satellite)].send(is_heard) else break
+    @clear_finished(pass.satellite, tick)
   }
+}
+
+fn Station.request_repeats(edit self, satellite: Satellite, tick: Int) {
+  claim @has_controls_of(old self) and @has_pieces_of(old self)
+
+  while @recorders[Int(satellite)].request_repeat() is some(request) {
+    invariant every other: Satellite { agrees_with(@journal, other, @recorders[Int(other)]) }
+
+    proof journal.one_more_entry(@journal, Entry { tick, event: :requested(request) })
+    @journal.push(Entry { tick, event: :requested(request) })
+  }
+}
+
+fn Station.clear_finished(edit self, satellite: Satellite, tick: Int) {
+  claim @has_controls_of(old self) and @has_pieces_of(old self)
+
+  picture = @recorders[Int(satellite)].clear_finished() else return
+  prove picture.satellite == satellite
+  proof journal.one_more_entry(@journal, Entry { tick, event: :cleared(picture) })
+  @journal.push(Entry { tick, event: :cleared(picture) })
 }

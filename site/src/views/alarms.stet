@@ -9,12 +9,7 @@ pub view Alarms() {
   task announce_overflows {
     restart on shift.so_far.lost
 
-    lost = shift.station.journal.filter_map(entry => if entry.event is :lost(picture) {
-      some(picture)
-    } else {
-      none
-    })
-
+    lost = shift.station.pictures_lost()
     if lost.size > @announced { toasts.show(describe(lost[@announced..]), kind: :warning) }
     @announced = lost.size
   }

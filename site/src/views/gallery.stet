@@ -4,9 +4,7 @@ import ./file_dialog
 import ./piece_map { Photo, Stars }
 
 pub view Gallery() {
-  live home = shift.station.journal
-    .filter_map(entry => if entry.event is :cleared(picture) { some(picture) } else { none })
-    .reversed()
+  live home = shift.station.pictures_home().reversed()
 
   <section class="panel gallery" aria-label="Pictures home">
     <header>

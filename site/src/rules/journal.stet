@@ -19,6 +19,15 @@ pub spec fn agrees_with(entries: [Entry], satellite: Satellite, recorder: Record
     and of(satellite, cleared_in(entries)) == recorder.cleared.map(file => file.picture)
 }
 
+// A picture's entry has the time at which it was taken.
+pub spec fn is_on_time(entry: Entry) -> Bool {
+  if entry.event is :stored(picture) | :lost(picture) {
+    entry.tick == picture.taken_at
+  } else {
+    true
+  }
+}
+
 pub spec fn of(satellite: Satellite, pictures: [Picture]) -> [Picture] {
   pictures.filter(picture => picture.satellite == satellite)
 }

@@ -10,13 +10,19 @@ import ./ticks { per_minute }
 pub const handover = 4 * per_minute
 pub const dawn = 6 * ticks.per_hour
 
+// The station goes through this list once, so a picture that was out of order would be late.
+pub type Schedule = List<Picture>
+  where every at, picture in it {
+    picture.id == at and picture.taken_at >= if at == 0 { 0 } else { it[at - 1].taken_at }
+  }
+
 pub type Noise = List<Percent> where it.size > 0
 
 pub data Night {
   number: Int,
   // These two are in order of time, and an id is a place in its list.
   passes: List<Pass>,
-  pictures: List<Picture>,
+  pictures: Schedule,
   showers: List<Shower>,
   // A piece gets through if the signal is above the noise. This list repeats through the night.
   noise: Noise,
@@ -80,7 +86,7 @@ fn make_passes(edit rng: Rng) -> List<Pass> {
   passes
 }
 
-fn make_pictures(edit rng: Rng) -> List<Picture> {
+fn make_pictures(edit rng: Rng) -> Schedule {
   var pictures = List<Picture>()
   for satellite in Satellite.all { pictures.append(pictures_by(satellite, edit rng)) }
   pictures.sort_by(picture => picture.taken_at)

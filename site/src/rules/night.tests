@@ -29,3 +29,12 @@ test "showers that overlap add up, to a limit" {
   night = Night { number: 1, passes: [], pictures: [], showers, noise: [0] }
   expect [0, 5, 10].map(tick => night.rain_at(tick)) == [0, 90, 100]
 }
+
+test "any night can be made, with its pictures in order and before dawn" (number: u32) {
+  night = Night(1 + Int(number))
+  expect night.pictures.all(picture => picture.taken_at < dawn)
+  for id, one in night.passes {
+    expect one.id == id and one.sets() <= dawn
+    expect id == 0 or night.passes[id - 1].rises <= one.rises
+  }
+}

@@ -1,7 +1,7 @@
 // The whole station, moved on one tick at a time.
 import ./dish { Dish, Target }
 import ./fleet { Picture, Satellite }
-import ./journal { Entry, agrees_with, of }
+import ./journal { Entry, agrees_with, is_on_time, of }
 import ./night { Night }
 import ./orbit { Pass }
 import ./pieces { Run }
@@ -29,12 +29,32 @@ pub type Station {
   claim every satellite: Satellite { @recorders[Int(satellite)].capacity == satellite.capacity }
   claim every satellite: Satellite { agrees_with(@journal, satellite, @recorders[Int(satellite)]) }
 
+// Each picture that has been taken so far went to its own satellite's recorder, once and on time.
+pub spec fn Station.has_kept_up_with(self, night: Night) -> Bool {
+  @has_taken_from(night) and every at, picture in night.pictures {
+    (at < @pictures_taken) == (picture.taken_at < @now())
+  }
+}
+
+spec fn Station.has_taken_from(self, night: Night) -> Bool {
+  0 <= @pictures_taken <= night.pictures.size
+    and every satellite: Satellite {
+      @recorder(satellite).taken == of(satellite, night.pictures[..@pictures_taken])
+    }
+    and every entry in @journal { is_on_time(entry) }
+}
+
 pub fn Station.new() -> Station {
+  claim result.now() == 0 and not result.is_jammed and result.journal.is_empty()
+  claim every night: Night { result.has_kept_up_with(night) }
+
   Station { recorders: Satellite.all.map(satellite => Recorder(satellite.capacity)) }
 }
 
 // Plays a night from its start, giving each order at its time.
 pub fn Station.replay(night: Night, orders: [TimedOrder], until: Int) -> Station {
+  claim result.has_kept_up_with(night)
+
   var station = Station()
   for timed in orders {
     if timed.tick > until { break }
@@ -99,6 +119,10 @@ pub fn Station.obey(edit self, order: Order) {
       and @received_from(satellite) == old @received_from(satellite)
   }
 
+  claim every night: Night {
+    if (old self).has_kept_up_with(night) { @has_kept_up_with(night) }
+  }
+
   // Each order takes effect, and only its own.
   claim @is_jammed == (order == :jam or (old @is_jammed and order != :free))
   claim if order is :give(pass) { @plan.given.last() == pass } else { @plan == old @plan }
@@ -114,6 +138,8 @@ pub fn Station.obey(edit self, order: Order) {
 }
 
 fn Station.run_until(edit self, night: Night, tick: Int) {
+  claim if (old self).has_kept_up_with(night) { @has_kept_up_with(night) }
+
   while @now() < tick { @step(night) }
 }
 
@@ -121,6 +147,7 @@ pub fn Station.step(edit self, night: Night) {
   spec tick_played = old @now()
   claim @dish.is_one_tick_after(old @dish)
   claim @is_jammed == old @is_jammed and @plan == old @plan
+  claim if (old self).has_kept_up_with(night) { @has_kept_up_with(night) }
 
   // The dish stays still while it is jammed.
   claim (@dish.activity() == :jammed) == @is_jammed
@@ -159,7 +186,7 @@ pub fn Station.step(edit self, night: Night) {
   }
 
   tick = @now()
-  @take_pictures(night.pictures, tick)
+  @take_pictures(night, tick)
   goal = @plan.goal(night.passes, tick)
   @dish.step(goal.map(id => target_of(night.passes[id], tick)), @is_jammed)
   @sender = match @dish.activity() {
@@ -195,16 +222,44 @@ spec fn Station.has_pieces_of(self, before: Station) -> Bool {
   }
 }
 
-fn Station.take_pictures(edit self, pictures: [Picture], tick: Int) {
-  claim @has_controls_of(old self) and @has_pieces_of(old self)
+// No picture has been taken, or written down as taken.
+spec fn Station.has_pictures_of(self, before: Station) -> Bool {
+  @pictures_taken == before.pictures_taken
+    and every satellite: Satellite {
+      @recorder(satellite).taken == before.recorder(satellite).taken
+    }
+    and (every entry in @journal { is_on_time(entry) }
+      or not every entry in before.journal { is_on_time(entry) })
+}
 
-  while pictures.get(@pictures_taken) is some(picture) and picture.taken_at <= tick {
+fn Station.take_pictures(edit self, night: Night, tick: Int) {
+  claim @has_controls_of(old self) and @has_pieces_of(old self)
+  claim if (old self).has_kept_up_with(night) and tick == old @now() {
+    @has_taken_from(night) and every at, picture in night.pictures {
+      (at < @pictures_taken) == (picture.taken_at <= tick)
+    }
+  }
+
+  while night.pictures.get(@pictures_taken) is some(picture) and picture.taken_at <= tick {
+    invariant if (old self).has_kept_up_with(night) and tick == old @now() {
+      @has_taken_from(night)
+        and old @pictures_taken <= @pictures_taken
+        and every at in 0..@pictures_taken { night.pictures[at].taken_at <= tick }
+    }
+
     @take_picture(picture, tick)
   }
 }
 
 fn Station.take_picture(edit self, picture: Picture, tick: Int) {
   claim @has_controls_of(old self) and @has_pieces_of(old self)
+  claim @pictures_taken == old @pictures_taken + 1
+  claim every satellite: Satellite {
+    @recorder(satellite).taken == old @recorder(satellite).taken + of(satellite, [picture])
+  }
+
+  claim @journal == old @journal + [Entry { tick, event: :stored(picture) }]
+    or @journal == old @journal + [Entry { tick, event: :lost(picture) }]
 
   has_room = @recorders[Int(picture.satellite)].store(picture)
   @journal.push(Entry { tick, event: if has_room { :stored(picture) } else { :lost(picture) } })
@@ -212,7 +267,7 @@ fn Station.take_picture(edit self, picture: Picture, tick: Int) {
 }
 
 fn Station.listen(edit self, night: Night, pass: Pass, tick: Int) {
-  claim @has_controls_of(old self)
+  claim @has_controls_of(old self) and @has_pictures_of(old self)
   claim every satellite: Satellite {
     @dish.activity() == :serving(satellite)
       or @received_from(satellite) == old @received_from(satellite)
@@ -250,7 +305,7 @@ fn Station.listen(edit self, night: Night, pass: Pass, tick: Int) {
 }
 
 fn Station.request_repeats(edit self, satellite: Satellite, tick: Int) {
-  claim @has_controls_of(old self) and @has_pieces_of(old self)
+  claim @has_controls_of(old self) and @has_pieces_of(old self) and @has_pictures_of(old self)
 
   while @recorders[Int(satellite)].request_repeat() is some(request) {
     invariant every other: Satellite { agrees_with(@journal, other, @recorders[Int(other)]) }
@@ -261,7 +316,7 @@ fn Station.request_repeats(edit self, satellite: Satellite, tick: Int) {
 }
 
 fn Station.clear_finished(edit self, satellite: Satellite, tick: Int) {
-  claim @has_controls_of(old self) and @has_pieces_of(old self)
+  claim @has_controls_of(old self) and @has_pieces_of(old self) and @has_pictures_of(old self)
 
   picture = @recorders[Int(satellite)].clear_finished() else return
   prove picture.satellite == satellite

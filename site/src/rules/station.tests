@@ -130,3 +130,12 @@ test "a piece gets through only if the signal, at its height and in its rain, is
   expect Station.replay(night, [], 31).recorder(:petrel).queue[0].pieces.states[..3]
     == states[..] + [Piece.unsent]
 }
+
+test "a picture goes to its own recorder on the tick that it is taken" {
+  late = picture(1, satellite: :floe, taken_at: 7)
+  night = Night { ..two_passes(), pictures: [picture(0), late] }
+  expect Station.replay(night, [], 7).recorder(:floe).taken.is_empty()
+  station = Station.replay(night, [], 8)
+  expect station.recorder(:floe).taken == [late] and station.recorder(:petrel).taken == [picture(0)]
+  expect station.journal.last() == Entry { tick: 7, event: :stored(late) }
+}

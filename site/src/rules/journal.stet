@@ -28,6 +28,10 @@ pub spec fn is_on_time(entry: Entry) -> Bool {
   }
 }
 
+pub spec fn is_request_for(entry: Entry, id: Int) -> Bool {
+  entry.event is :requested(request) and request.picture.id == id
+}
+
 pub spec fn of(satellite: Satellite, pictures: [Picture]) -> [Picture] {
   pictures.filter(picture => picture.satellite == satellite)
 }

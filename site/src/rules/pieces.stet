@@ -60,7 +60,11 @@ pub fn Pieces.send(edit self, is_heard: Bool) {
 }
 
 // A request is due when the satellite has nothing more to send, and the file still has holes.
-pub fn Pieces.needs_request(self) -> Bool { @next_to_send() is none and not @is_complete() }
+pub fn Pieces.needs_request(self) -> Bool {
+  claim result == (@states.has(:missing) and every piece in @states { not is_due(piece) })
+
+  @next_to_send() is none and not @is_complete()
+}
 
 pub spec fn names(runs: [Run], at: Int) -> Bool {
   any run in runs { run.first <= at <= run.last }
@@ -90,6 +94,7 @@ pub fn Pieces.request_repeat(edit self) -> List<Run>? {
   claim (result is not none) == old @needs_request()
   claim @states.size == old @states.size
   claim every at in 0..@states.size { (@states[at] == :received) == (old @states[at] == :received) }
+  claim if result is some(runs) { names_the_holes(runs, old self) and not @needs_request() }
   claim if result is some(runs) { is_exact_request(runs, self) } else { identical(self, old self) }
 
   if not @needs_request() { return none }
@@ -100,10 +105,13 @@ pub fn Pieces.request_repeat(edit self) -> List<Run>? {
 // The runs name every piece that isn't on the ground and nothing else, and those are the pieces
 // that the satellite will send again.
 pub spec fn is_exact_request(runs: [Run], pieces: Pieces) -> Bool {
+  names_the_holes(runs, pieces)
+    and every at, piece in pieces.states { names(runs, at) == (piece == :requested) }
+}
+
+pub spec fn names_the_holes(runs: [Run], pieces: Pieces) -> Bool {
   every run in runs { 0 <= run.first <= run.last < pieces.states.size }
-    and every at, piece in pieces.states {
-      names(runs, at) == (piece != :received) and names(runs, at) == (piece == :requested)
-    }
+    and every at, piece in pieces.states { names(runs, at) == (piece != :received) }
 }
 
 // Writes runs for a person, who counts from 1, as in "3, 7–9".

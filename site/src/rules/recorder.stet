@@ -1,12 +1,19 @@
 // A satellite's recorder, which holds each picture until the ground has all of it.
 import ./fleet { Picture }
-import ./pieces { Pieces, Run, is_due, is_exact_request }
+import ./pieces { Pieces, Run, is_due, is_exact_request, names_the_holes }
 
 pub data Download { picture: Picture, pieces: Pieces }
 pub data Request { picture: Picture, runs: List<Run> }
 
 pub fn Download.size(self) -> Size { @picture.size() }
 pub fn Download.received(self) -> Int { @pieces.count(:received) }
+
+// The request is for this file, and names just the pieces of it that aren't on the ground.
+pub spec fn Request.is_right_for(self, file: Download) -> Bool {
+  opaque
+
+  @picture == file.picture and names_the_holes(@runs, file.pieces)
+}
 
 pub type Recorder {
   pub readonly capacity: Size,
@@ -53,6 +60,10 @@ pub fn Recorder.store(edit self, picture: Picture) -> Bool {
   claim result == (old @used() + picture.size() <= @capacity)
   claim if result {
     @lost == old @lost
+      and @queue.size == old @queue.size + 1
+      and @queue[..old @queue.size] == old @queue
+      and @queue[old @queue.size].picture == picture
+      and every piece in @queue[old @queue.size].pieces.states { piece == :unsent }
   } else {
     @lost == old @lost + [picture] and @queue == old @queue
   }
@@ -105,9 +116,19 @@ pub fn Recorder.send(edit self, is_heard: Bool) -> Int? {
 // Makes a repeat request for the first file that needs one.
 pub fn Recorder.request_repeat(edit self) -> Request? {
   claim (result is none) == every file in old @queue { not file.pieces.needs_request() }
+  claim if result is none { @queue == old @queue }
+  claim if result is some(request) { @taken.has(request.picture) }
+
+  // Only the file that the request is for changes, and the pieces that it names are marked.
+  claim @queue.size == old @queue.size
   claim if result is some(request) {
-    any file in @queue {
-      file.picture == request.picture and is_exact_request(request.runs, file.pieces)
+    any at, file in old @queue {
+      file.pieces.needs_request()
+        and request.is_right_for(file)
+        and @queue[at].picture == file.picture
+        and is_exact_request(request.runs, @queue[at].pieces)
+        and not @queue[at].pieces.needs_request()
+        and every other in 0..@queue.size { other == at or @queue[other] == old @queue[other] }
     }
   }
 

@@ -1,12 +1,12 @@
 // The whole station, moved on one tick at a time.
 import ./dish { Dish, Target }
 import ./fleet { Picture, Satellite }
-import ./journal { Entry, agrees_with, is_on_time, of }
+import ./journal { Entry, agrees_with, is_on_time, is_request_for, of }
 import ./night { Night }
 import ./orbit { Pass }
 import ./pieces { Run }
 import ./plan { Plan }
-import ./recorder { Recorder }
+import ./recorder { Download, Recorder }
 import ./signal
 import ./ticks
 
@@ -28,6 +28,8 @@ pub type Station {
   claim @recorders.size == Satellite.all.size
   claim every satellite: Satellite { @recorders[Int(satellite)].capacity == satellite.capacity }
   claim every satellite: Satellite { agrees_with(@journal, satellite, @recorders[Int(satellite)]) }
+  // The journal is only ever added to.
+  claim every method { @journal.starts_with(old @journal) }
 
 // Each picture that has been taken so far went to its own satellite's recorder, once and on time.
 pub spec fn Station.has_kept_up_with(self, night: Night) -> Bool {
@@ -84,6 +86,36 @@ spec fn audible_slots(night: Night, pass: Pass, tick: Int) -> Int {
     + (if night.gets_through(pass, tick, 1) { 1 } else { 0 })
 }
 
+// Each request that has been written since went to the satellite that is being served, and names
+// just the pieces that one of its files was missing.
+spec fn Station.has_asked_rightly_since(self, before: Station) -> Bool {
+  every at in before.journal.size..@journal.size {
+    if @journal[at].event is :requested(request) {
+      @dish.activity() == :serving(request.picture.satellite)
+        and any file in before.recorder(request.picture.satellite).queue {
+          file.pieces.needs_request() and request.is_right_for(file)
+        }
+    }
+  }
+}
+
+spec fn Station.has_asked_for(self, file: Download, before: Station) -> Bool {
+  any at in before.journal.size..@journal.size {
+    @journal[at].event is :requested(request) and request.is_right_for(file)
+  }
+}
+
+// Each of this satellite's files that had holes, and nothing left to send, has had its request.
+spec fn Station.has_asked_fully_since(self, before: Station, satellite: Satellite) -> Bool {
+  every file in before.recorder(satellite).queue {
+    if file.pieces.needs_request() { @has_asked_for(file, before) }
+  }
+}
+
+spec fn Station.has_asked_nothing_since(self, before: Station) -> Bool {
+  every at in before.journal.size..@journal.size { @journal[at].event is not :requested(_) }
+}
+
 // Returns the pictures that are whole on the ground, in the order that they got there.
 pub fn Station.pictures_home(self) -> List<Picture> {
   claim every satellite: Satellite {
@@ -102,6 +134,17 @@ pub fn Station.pictures_lost(self) -> List<Picture> {
 
 // Returns when the last repeat request for a picture went up, and what it named.
 pub fn Station.latest_request(self, id: Int) -> (Int, List<Run>)? {
+  claim (result is none) == every entry in @journal { not is_request_for(entry, id) }
+  claim if result is some((tick, runs)) {
+    any at, entry in @journal {
+      entry.event is :requested(request)
+        and request.picture.id == id
+        and entry.tick == tick
+        and request.runs == runs
+        and every later in at + 1..@journal.size { not is_request_for(@journal[later], id) }
+    }
+  }
+
   for entry in reverse @journal {
     if entry.event is :requested(request) and request.picture.id == id {
       return (entry.tick, request.runs)
@@ -114,6 +157,7 @@ pub fn Station.latest_request(self, id: Int) -> (Int, List<Run>)? {
 pub fn Station.obey(edit self, order: Order) {
   // An order can't move the dish, clear a file or bring down a piece by itself.
   claim @dish == old @dish
+  claim @journal == old @journal + [Entry { tick: @now(), event: :ordered(order) }]
   claim every satellite: Satellite {
     @recorder(satellite).cleared == old @recorder(satellite).cleared
       and @received_from(satellite) == old @received_from(satellite)
@@ -185,6 +229,15 @@ pub fn Station.step(edit self, night: Night) {
     }
   }
 
+  // Requests are exact, and go up when a contact begins and every 60 seconds after that.
+  claim @has_asked_rightly_since(old self)
+  claim if @dish.activity() is :serving(satellite)
+      and (tick_played - @dish.current.from) * ticks.tick_seconds % 60 == 0 {
+    @has_asked_fully_since(old self, satellite)
+  } else {
+    @has_asked_nothing_since(old self)
+  }
+
   tick = @now()
   @take_pictures(night, tick)
   goal = @plan.goal(night.passes, tick)
@@ -232,8 +285,19 @@ spec fn Station.has_pictures_of(self, before: Station) -> Bool {
       or not every entry in before.journal { is_on_time(entry) })
 }
 
+// The same files are owed a request.
+spec fn Station.has_holes_of(self, before: Station) -> Bool {
+  every satellite: Satellite {
+    @recorder(satellite).queue.starts_with(before.recorder(satellite).queue)
+      and every at in before.recorder(satellite).queue.size..@recorder(satellite).queue.size {
+        not @recorder(satellite).queue[at].pieces.needs_request()
+      }
+  }
+}
+
 fn Station.take_pictures(edit self, night: Night, tick: Int) {
   claim @has_controls_of(old self) and @has_pieces_of(old self)
+  claim @has_holes_of(old self) and @has_asked_nothing_since(old self)
   claim if (old self).has_kept_up_with(night) and tick == old @now() {
     @has_taken_from(night) and every at, picture in night.pictures {
       (at < @pictures_taken) == (picture.taken_at <= tick)
@@ -253,6 +317,7 @@ fn Station.take_pictures(edit self, night: Night, tick: Int) {
 
 fn Station.take_picture(edit self, picture: Picture, tick: Int) {
   claim @has_controls_of(old self) and @has_pieces_of(old self)
+  claim @has_holes_of(old self)
   claim @pictures_taken == old @pictures_taken + 1
   claim every satellite: Satellite {
     @recorder(satellite).taken == old @recorder(satellite).taken + of(satellite, [picture])
@@ -283,6 +348,14 @@ fn Station.listen(edit self, night: Night, pass: Pass, tick: Int) {
     @gain_since(old self, pass.satellite) > 0
   }
 
+  claim @has_asked_rightly_since(old self)
+  claim if @dish.activity() == :serving(pass.satellite)
+      and (tick - @dish.current.from) * ticks.tick_seconds % 60 == 0 {
+    @has_asked_fully_since(old self, pass.satellite)
+  } else {
+    @has_asked_nothing_since(old self)
+  }
+
   // Each piece is heard just when the dish serves its satellite, and it is above its own noise.
   claim before Recorder.send(_, is_heard) {
     is_heard
@@ -306,8 +379,17 @@ fn Station.listen(edit self, night: Night, pass: Pass, tick: Int) {
 
 fn Station.request_repeats(edit self, satellite: Satellite, tick: Int) {
   claim @has_controls_of(old self) and @has_pieces_of(old self) and @has_pictures_of(old self)
+  claim if @dish.activity() == :serving(satellite) { @has_asked_rightly_since(old self) }
+  claim @has_asked_fully_since(old self, satellite)
 
   while @recorders[Int(satellite)].request_repeat() is some(request) {
+    invariant @recorders[Int(satellite)].queue.size == old @recorder(satellite).queue.size
+    invariant every at, file in old @recorder(satellite).queue {
+      @recorders[Int(satellite)].queue[at] == file
+        or (not @recorders[Int(satellite)].queue[at].pieces.needs_request()
+          and @has_asked_for(file, old self))
+    }
+
     invariant every other: Satellite { agrees_with(@journal, other, @recorders[Int(other)]) }
 
     proof journal.one_more_entry(@journal, Entry { tick, event: :requested(request) })
@@ -317,6 +399,7 @@ fn Station.request_repeats(edit self, satellite: Satellite, tick: Int) {
 
 fn Station.clear_finished(edit self, satellite: Satellite, tick: Int) {
   claim @has_controls_of(old self) and @has_pieces_of(old self) and @has_pictures_of(old self)
+  claim @has_asked_nothing_since(old self)
 
   picture = @recorders[Int(satellite)].clear_finished() else return
   prove picture.satellite == satellite

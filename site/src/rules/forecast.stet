@@ -2,12 +2,16 @@
 // station's own rules, so it can't disagree with what really happens.
 import ./dish { Stint }
 import ./fleet { Picture, Satellite }
+import ./history { are_in_order, played }
 import ./night { Night, dawn }
 import ./orbit { Pass }
 import ./station { Station, TimedOrder }
 
 // Returns the station as it will be at dawn.
 pub fn foresee(night: Night, orders: [TimedOrder]) -> Station {
+  claim if are_in_order(orders, dawn) { played(night, orders, dawn) == result }
+  claim result.has_kept_up_with(night)
+
   Station.replay(night, orders, dawn)
 }
 

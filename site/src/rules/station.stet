@@ -1,6 +1,7 @@
 // The whole station, moved on one tick at a time.
 import ./dish { Dish, Target }
 import ./fleet { Picture, Satellite }
+import ./history { are_in_order, played }
 import ./journal { Entry, agrees_with, is_on_time, is_request_for, of }
 import ./night { Night }
 import ./orbit { Pass }
@@ -25,7 +26,7 @@ pub type Station {
   pub readonly last_sent: Int? = none,
   pictures_taken: Int = 0,
 }
-  claim @recorders.size == Satellite.all.size
+  claim @recorders.size == Satellite.all.size and @dish.current.until >= 0
   claim every satellite: Satellite { @recorders[Int(satellite)].capacity == satellite.capacity }
   claim every satellite: Satellite { agrees_with(@journal, satellite, @recorders[Int(satellite)]) }
   // The journal is only ever added to.
@@ -56,9 +57,17 @@ pub fn Station.new() -> Station {
 // Plays a night from its start, giving each order at its time.
 pub fn Station.replay(night: Night, orders: [TimedOrder], until: Int) -> Station {
   claim result.has_kept_up_with(night)
+  claim if until >= 0 and are_in_order(orders, until) {
+    result.now() == until and played(night, orders, until) == result
+  }
 
   var station = Station()
-  for timed in orders {
+  for done, timed in orders {
+    invariant if until >= 0 and are_in_order(orders, until) {
+      station.now() == (if done == 0 { 0 } else { orders[done - 1].tick })
+        and played(night, orders[..done], station.now()) == station
+    }
+
     if timed.tick > until { break }
     station.run_until(night, timed.tick)
     station.obey(timed.order)
@@ -183,6 +192,12 @@ pub fn Station.obey(edit self, order: Order) {
 
 fn Station.run_until(edit self, night: Night, tick: Int) {
   claim if (old self).has_kept_up_with(night) { @has_kept_up_with(night) }
+  claim @now() == max(old @now(), tick)
+  claim every orders: List<TimedOrder> {
+    if are_in_order(orders, old @now()) and played(night, orders, old @now()) == old self {
+      played(night, orders, @now()) == self
+    }
+  }
 
   while @now() < tick { @step(night) }
 }

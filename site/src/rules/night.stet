@@ -9,6 +9,7 @@ import ./ticks { per_minute }
 // The operator takes over a little way into the night, when the first pass has begun.
 pub const handover = 4 * per_minute
 pub const dawn = 6 * ticks.per_hour
+pub const last_night = 1_000_000_000
 
 // The station goes through this list once, so a picture that was out of order would be late.
 pub type Schedule = List<Picture>
@@ -32,6 +33,8 @@ pub data Night {
 const seed_offset = 120
 
 pub fn Night.new(number: Int) -> Night {
+  claim result.number == number
+
   var rng = random.new(seed_offset + number)
   passes = make_passes(edit rng)
   Night {

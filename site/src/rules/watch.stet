@@ -2,7 +2,7 @@
 import ./aim { Aim }
 import ./forecast { foresee }
 import ./history { are_in_order, played }
-import ./night { Night, dawn, handover }
+import ./night { Night, dawn, handover, last_night }
 import ./progress { Progress }
 import ./station { Order, Station, TimedOrder }
 
@@ -17,12 +17,36 @@ pub type Watch {
   claim played(@night, @orders, @station.now()) == @station
   claim are_in_order(@orders, @station.now()) and handover <= @station.now() <= dawn
   claim @station.has_kept_up_with(@night)
+  // So a watch follows from its progress, and holds only what an operator could have done.
+  claim 1 <= @night.number <= last_night and @night == Night(@night.number)
+  claim every at in 0..@orders.size { was_allowed(@night, @orders, at) }
   claim every method {
     @night == old @night and @station.journal.starts_with(old @station.journal)
   }
   claim every method except [order] { @orders == old @orders }
 
+spec fn was_allowed(night: Night, orders: [TimedOrder], at: Int) -> Bool {
+  require 0 <= at < orders.size
+
+  played(night, orders[..at], orders[at].tick) is some(station)
+    and station.now() == orders[at].tick
+    and is_allowed(orders[at].order, night, station)
+}
+
+// Orders are given during the shift, about a pass that hasn't set or the files of one recorder.
+// A file that is home counts, since one can be cleared while it is being dragged.
+fn is_allowed(order: Order, night: Night, station: Station) -> Bool {
+  handover <= station.now() < dawn and match order {
+    :give(id) => night.passes.get(id) is some(pass) and station.now() < pass.sets()
+    :reorder(satellite, id, before) => station.recorder(satellite).file(id) is not none
+      and station.recorder(satellite).file(before else id) is not none
+    :jam => not station.is_jammed
+    :free => station.is_jammed
+  }
+}
+
 pub fn Watch.new(number: Int) -> Watch {
+  require 1 <= number <= last_night
   claim result.night == Night(number) and result.now() == handover and result.orders.is_empty()
 
   night = Night(number)
@@ -33,16 +57,27 @@ pub fn Watch.new(number: Int) -> Watch {
   }
 }
 
+// Saved text can be edited by hand, so it is played by the same rules as a live shift. It opens
+// just when some watch has that progress, and then opens as that watch.
 pub fn Watch.resume(progress: Progress) -> Watch? {
-  if not progress.is_playable() { return none }
+  claim if result is some(watch) { watch.progress() == progress }
+  claim every saved: Watch {
+    if saved.progress() == progress { result is some(watch) and watch.station == saved.station }
+  }
+
+  if not (1 <= progress.night_number <= last_night) { return none }
   var watch = Watch(progress.night_number)
-  for timed in progress.orders {
+  for done, timed in progress.orders {
+    invariant watch.orders == progress.orders[..done]
+      and watch.night.number == progress.night_number
+    invariant watch.now() == if done == 0 { handover } else { progress.orders[done - 1].tick }
+
     watch.advance_to(timed.tick)
-    watch.order(timed.order)
+    if watch.now() != timed.tick or not watch.order(timed.order) { return none }
   }
 
   watch.advance_to(progress.now)
-  watch
+  if watch.now() == progress.now { watch } else { none }
 }
 
 pub fn Watch.now(self) -> Int { @station.now() }
@@ -61,17 +96,20 @@ pub fn Watch.advance_to(edit self, tick: Int) {
   }
 }
 
-pub fn Watch.order(edit self, given: Order) {
+// Returns false, and changes nothing, if the order can't be given now.
+pub fn Watch.order(edit self, given: Order) -> Bool {
+  claim result == is_allowed(given, @night, old @station)
   claim @now() == old @now()
-  claim if old @is_over() {
-    self == old self
-  } else {
+  claim if result {
     @orders == old @orders + [TimedOrder { tick: @now(), order: given }]
+  } else {
+    self == old self
   }
 
-  if @is_over() { return }
+  if not is_allowed(given, @night, @station) { return false }
   @station.obey(given)
   @orders.push(TimedOrder { tick: @station.now(), order: given })
+  true
 }
 
 // If the same orders stand until dawn, the night ends just as it was forecast.

@@ -1,3 +1,4 @@
+import json
 import ./fleet { Satellite }
 
 // What an operator might do next. The numbers pick among whatever is on the page at the time.
@@ -22,7 +23,7 @@ fn worked(number: u32, whims: Whims) -> Watch {
   var watch = Watch(1 + number % 1000)
   for (pause, whim) in whims {
     watch.advance_to(watch.now() + 2 * Int(pause))
-    if order_for(whim, watch) is some(order) { watch.order(order) }
+    if order_for(whim, watch) is some(order) { expect watch.order(order) == not watch.is_over() }
   }
 
   watch
@@ -42,4 +43,57 @@ test "the dish glides from where it pointed one tick ago" {
   expect watch.previous_aim == track.aim_at(handover - 2)
   watch.advance_to(60)
   expect watch.previous_aim == track.aim_at(58) and watch.station.dish.aim() == track.aim_at(59)
+}
+
+test "any shift comes back from its saved text" (number: u32, whims: Whims) {
+  set_time_limit(120s)
+  watch = worked(number, whims)
+  expect Watch.resume(json.decode<Progress>(json.encode(watch.progress()))) == watch
+}
+
+// On night 1, Petrel starts with pictures 0 to 2 and Floe with 9 to 11. Petrel sets at tick 158.
+fn opens(orders: [(Int, Order)], now: Int = 1100) -> Bool {
+  timed = orders.map(((tick, order)) => TimedOrder { tick, order })
+  Watch.resume(Progress { now, orders: timed }) is not none
+}
+
+test "progress that a shift could have made opens" {
+  expect Watch.resume(Progress {}) == Watch(1)
+  expect Watch.resume(Progress { night_number: last_night, now: dawn }) is not none
+  expect opens([(handover, :jam), (handover, :free), (dawn - 1, :jam)], now: dawn)
+  expect opens([(60, :reorder(:floe, 11, 9)), (157, :give(0)), (157, :give(19))])
+
+  // Picture 0 is home by then, as it may be by the end of a drag.
+  expect opens([(150, :reorder(:petrel, 0, none))])
+}
+
+test "progress that no shift could have made is refused" {
+  expect Watch.resume(Progress { night_number: each(0, last_night + 1, Int.max_value()) }) is none
+  expect not opens([], now: each(handover - 1, dawn + 1))
+}
+
+test "a save is refused if an order is out of its time" {
+  expect not opens([(handover + 1, :jam)], now: handover)
+  expect not opens([(70, :jam), (60, :free)])
+  expect not opens([(each(-5, handover - 1, dawn), :jam)], now: dawn)
+}
+
+test "a save is refused if the operator couldn't have given one of its orders" {
+  night = Night(1)
+  lost = foresee(night, []).pictures_lost()[0]
+  not_yet_taken = night.pictures[night.pictures.size - 1]
+  expect not opens([
+    each(
+      (handover, Order.give(20)),
+      (handover, Order.give(-1)),
+      (158, Order.give(0)),
+      (handover, Order.reorder(:floe, 0, 999)),
+      (handover, Order.reorder(:floe, 0, none)),
+      (handover, Order.reorder(:floe, 9, 0)),
+      (handover, Order.reorder(not_yet_taken.satellite, not_yet_taken.id, none)),
+      (lost.taken_at + 1, Order.reorder(lost.satellite, lost.id, none)),
+      (handover, Order.free),
+    ),
+  ])
+  expect not opens([(60, :jam), (70, :jam)])
 }

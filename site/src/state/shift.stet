@@ -45,9 +45,7 @@ pub fn advance_to(tick: Int) {
 }
 
 pub fn order(given: Order) {
-  if @is_over { return }
-  @watch.order(given)
-  save()
+  if @watch.order(given) { save() }
 }
 
 fn save() { @saved.set(@watch.progress()) }

@@ -21,7 +21,15 @@ test "a reload brings back the same shift, paused" {
 test "a save that makes no sense starts the first night" {
   set_time_limit(120s)
   tab = open_paused()
-  tab.store(:local, "shift", each("nonsense", `{"night_number":2,"now":-5,"orders":[]}`))
+  tab.store(
+    :local,
+    "shift",
+    each(
+      "nonsense",
+      `{"night_number":2,"now":-5,"orders":[]}`,
+      `{"night_number":2,"now":60,"orders":[{"tick":-5,"order":"jam"}]}`,
+    ),
+  )
   tab.reload()
   expect tab.is_visible("Night 1") and time_on(tab) == "22:04:00"
 }

@@ -3,6 +3,7 @@ import fields
 import extra/data_table { column }
 import widgets/dialog { Dialog }
 import ../rules/fleet { Satellite }
+import ../rules/night { last_night }
 import ../rules/tally { Tally }
 import ../state/shift
 import ./nights
@@ -33,7 +34,11 @@ pub view DawnReport() {
       <footer>
         <button class="ghost" autofocus on.click={@is_open = false}>"Look around"</button>
         <button on.click={nights.begin(shift.tonight.number)}>"Try it again"</button>
-        <button class="primary" on.click={nights.begin(shift.tonight.number + 1)}>
+        <button
+          class="primary"
+          disabled={shift.tonight.number == last_night}
+          on.click={nights.begin(shift.tonight.number + 1)}
+        >
           "Next night"
         </button>
       </footer>

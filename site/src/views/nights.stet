@@ -2,6 +2,7 @@
 import icons { Icon }
 import widgets/dialog
 import widgets/menus { Menu, MenuItem }
+import ../rules/night { last_night }
 import ../state/browsing
 import ../state/playback
 import ../state/shift
@@ -33,7 +34,9 @@ pub view NightMenu() {
   <Menu>
     view label() { "Night {@number}" <Icon name={icons.chevron_down}/> }
     <MenuItem on.click={ask_and_begin(@number)}>"Start this night again"</MenuItem>
-    <MenuItem on.click={ask_and_begin(@number + 1)}>"Next night"</MenuItem>
+    <MenuItem disabled={@number == last_night} on.click={ask_and_begin(@number + 1)}>
+      "Next night"
+    </MenuItem>
     <MenuItem disabled={@number == 1} on.click={ask_and_begin(@number - 1)}>
       "Previous night"
     </MenuItem>

@@ -21,3 +21,14 @@ test "starting again asks first, and then forgets the orders" {
   expect tab.texts(css(".scores dd")) == ["0★", "48★", "48★"]
   expect tab.texts(css(".passes h2")) == ["Passes 22:01–22:24"]
 }
+
+test "there is no night after the last one that can be saved" {
+  set_time_limit(120s)
+  tab = open_paused()
+  tab.store(:local, "shift", `{"night_number":1000000000,"now":4320,"orders":[]}`)
+  tab.reload()
+  expect tab.is_disabled("Next night")
+  tab.click("Look around")
+  tab.click("Night 1000000000")
+  expect tab.is_disabled("Next night") and not tab.is_disabled("Previous night")
+}

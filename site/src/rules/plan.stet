@@ -39,6 +39,32 @@ pub fn Plan.goal(self, passes: [Pass], tick: Int) -> Int? {
   @holder(passes, next.rises)
 }
 
+// Returns the first tick on which it could make a difference that this pass was given now.
+pub fn takes_effect(pass: Pass, now: Int) -> Int {
+  claim result >= now
+
+  max(now, pass.rises - lead_ticks)
+}
+
+spec fn Plan.after_giving(self, id: Int) -> Plan {
+  var next = self
+  next.give(id)
+  next
+}
+
+pub proof fn giving_changes_nothing_sooner(
+  plan: Plan,
+  passes: [Pass],
+  id: Int,
+  now: Int,
+  tick: Int,
+) {
+  require 0 <= id < passes.size and now <= tick
+  claim if takes_effect(passes[id], now) returns first and tick < first {
+    plan.after_giving(id).goal(passes, tick) == plan.goal(passes, tick)
+  }
+}
+
 // Returns whether another satellite holds any of what is left of this pass.
 pub fn Plan.is_contested(self, passes: [Pass], pass: Pass, now: Int) -> Bool {
   for tick in max(now, pass.rises)..pass.sets() {

@@ -1,5 +1,6 @@
 import json
 import ./fleet { Satellite }
+import ./plan
 
 // What an operator might do next. The numbers pick among whatever is on the page at the time.
 type Whim = give(u8) | move(Satellite, u8, u8) | jam_or_free
@@ -35,6 +36,22 @@ test "any night ends as it was forecast after the last order" (number: u32, whim
   expected = foresee(watch.night, watch.orders)
   watch.advance_to(dawn + 1)
   expect watch.now() == dawn and watch.station == expected
+}
+
+test "giving any pass does what its button says" (number: u32, whims: Whims, pick: u8) {
+  set_time_limit(120s)
+  var watch = worked(number, whims)
+
+  // A dish that stays jammed would make every choice come out the same.
+  if watch.station.is_jammed { _ = watch.order(:free) }
+  ahead = watch.night.passes.filter(pass => watch.now() < pass.sets())
+  if ahead.is_empty() { return }
+  pass = ahead[pick % ahead.size]
+  order = TimedOrder { tick: plan.takes_effect(pass, watch.now()), order: :give(pass.id) }
+  promised = foresee(watch.night, watch.orders + [order])
+  expect watch.order(:give(pass.id))
+  watch.advance_to(dawn)
+  expect watch.station.recorders == promised.recorders and watch.station.dish == promised.dish
 }
 
 test "the dish glides from where it pointed one tick ago" {

@@ -3,7 +3,7 @@ import icons { Icon }
 import ../rules/aim { degree }
 import ../rules/forecast
 import ../rules/orbit { Group, Pass }
-import ../rules/plan { lead_ticks }
+import ../rules/plan
 import ../rules/station { TimedOrder }
 import ../rules/ticks
 import ../state/browsing
@@ -74,7 +74,7 @@ view PassRow(pass: Pass, group: Group) {
 
 view GiveButton(pass: Pass) {
   // The order does nothing until its pass is near, so there is no need to forecast on every tick.
-  live takes_effect = max(shift.now, pass.rises - lead_ticks)
+  live takes_effect = plan.takes_effect(pass, shift.now)
   live outcome = shift.what_if(TimedOrder { tick: @takes_effect, order: :give(pass.id) })
   live gain = @outcome.score - shift.expected.score
 

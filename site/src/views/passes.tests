@@ -69,3 +69,17 @@ test "a button's tip says how many pictures will be lost after it is pressed" {
   lost = tab.count(css(".overflow"))
   expect lost != 7 and tip == "Pictures lost by dawn: {lost} if you do, 7 if you don't"
 }
+
+test "on another night, after other orders, a pass given far ahead scores what its button said" {
+  set_time_limit(120s)
+  tab = open_paused()
+  orders = `[{"tick":50,"order":{"give":1}},{"tick":90,"order":"jam"},{"tick":130,"order":"free"}]`
+  tab.store(:local, "shift", "\{\"night_number\":7,\"now\":140,\"orders\":{orders}}")
+  tab.reload()
+  for _ in 0..2 { tab.click("Later passes") }
+  (before, gain) = (forecast_on(tab), stars_in(tab, ".pass:last-of-type button b"))
+  tab.click(css(".pass:last-of-type button"))
+  expect tab.is_visible("Night 7") and gain != 0 and forecast_on(tab) == before + gain
+  while not tab.is_disabled("Skip to the next pass") { skip_passes(tab, 1) }
+  expect stars_in(tab, ".final-score") == before + gain
+}

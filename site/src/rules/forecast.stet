@@ -17,6 +17,10 @@ pub fn foresee(night: Night, orders: [TimedOrder]) -> Station {
 
 // Returns the next picture that this satellite will have no room for.
 pub fn next_overflow(at_dawn: Station, satellite: Satellite, now: Int) -> Picture? {
+  spec lost = at_dawn.recorder(satellite).lost
+  claim (result is none) == every picture in lost { picture.taken_at < now }
+  claim if result is some(picture) { lost.has(picture) and picture.taken_at >= now }
+
   try at_dawn.recorder(satellite).lost.first_where(picture => picture.taken_at >= now)
 }
 

@@ -1,6 +1,8 @@
 import widgets/dialog { ConfirmDialog }
 import widgets/tooltips { Tooltips }
 import ./drawing/darkroom { Darkroom, Painter }
+import ./rules/recorder { Recorder }
+import ./rules/station { Station }
 import ./views/downlink { Downlink }
 import ./state/commands
 import ./state/shift
@@ -17,6 +19,10 @@ import ./views/timeline { Timeline }
 import ./views/top_bar { TopBar }
 
 with Darkroom = Painter {}
+
+// Pieces are sent and requested only in the two functions whose claims say how.
+claim never uses Recorder.send except [Station.listen]
+claim never uses Recorder.request_repeat except [Station.request_repeats]
 
 view Page() {
   <div class="console dark" on.keydown={commands.press(event)}>

@@ -165,6 +165,8 @@ pub fn Recorder.reorder(edit self, id: Int, before: Int?) {
 }
 
 pub fn Recorder.file(self, id: Int) -> Download? {
+  claim if result is some(file) { file.picture.id == id and @taken.has(file.picture) }
+
   if @place_of(id) is some(at) { return @queue[at] }
   try @cleared.first_where(file => file.picture.id == id)
 }

@@ -121,6 +121,10 @@ spec fn Station.has_asked_fully_since(self, before: Station, satellite: Satellit
   }
 }
 
+spec fn Station.has_dated_entries_since(self, before: Station, tick: Int) -> Bool {
+  every at in before.journal.size..@journal.size { @journal[at].tick == tick }
+}
+
 spec fn Station.has_asked_nothing_since(self, before: Station) -> Bool {
   every at in before.journal.size..@journal.size { @journal[at].event is not :requested(_) }
 }
@@ -206,6 +210,7 @@ pub fn Station.step(edit self, night: Night) {
   spec tick_played = old @now()
   claim @dish.is_one_tick_after(old @dish)
   claim @is_jammed == old @is_jammed and @plan == old @plan
+  claim @has_dated_entries_since(old self, tick_played)
   claim if (old self).has_kept_up_with(night) { @has_kept_up_with(night) }
 
   // The dish stays still while it is jammed.
@@ -313,6 +318,7 @@ spec fn Station.has_holes_of(self, before: Station) -> Bool {
 fn Station.take_pictures(edit self, night: Night, tick: Int) {
   claim @has_controls_of(old self) and @has_pieces_of(old self)
   claim @has_holes_of(old self) and @has_asked_nothing_since(old self)
+  claim @has_dated_entries_since(old self, tick)
   claim if (old self).has_kept_up_with(night) and tick == old @now() {
     @has_taken_from(night) and every at, picture in night.pictures {
       (at < @pictures_taken) == (picture.taken_at <= tick)
@@ -348,6 +354,7 @@ fn Station.take_picture(edit self, picture: Picture, tick: Int) {
 
 fn Station.listen(edit self, night: Night, pass: Pass, tick: Int) {
   claim @has_controls_of(old self) and @has_pictures_of(old self)
+  claim @has_dated_entries_since(old self, tick)
   claim every satellite: Satellite {
     @dish.activity() == :serving(satellite)
       or @received_from(satellite) == old @received_from(satellite)
@@ -395,7 +402,7 @@ fn Station.listen(edit self, night: Night, pass: Pass, tick: Int) {
 fn Station.request_repeats(edit self, satellite: Satellite, tick: Int) {
   claim @has_controls_of(old self) and @has_pieces_of(old self) and @has_pictures_of(old self)
   claim if @dish.activity() == :serving(satellite) { @has_asked_rightly_since(old self) }
-  claim @has_asked_fully_since(old self, satellite)
+  claim @has_asked_fully_since(old self, satellite) and @has_dated_entries_since(old self, tick)
 
   while @recorders[Int(satellite)].request_repeat() is some(request) {
     invariant @recorders[Int(satellite)].queue.size == old @recorder(satellite).queue.size
@@ -414,7 +421,7 @@ fn Station.request_repeats(edit self, satellite: Satellite, tick: Int) {
 
 fn Station.clear_finished(edit self, satellite: Satellite, tick: Int) {
   claim @has_controls_of(old self) and @has_pieces_of(old self) and @has_pictures_of(old self)
-  claim @has_asked_nothing_since(old self)
+  claim @has_asked_nothing_since(old self) and @has_dated_entries_since(old self, tick)
 
   picture = @recorders[Int(satellite)].clear_finished() else return
   prove picture.satellite == satellite

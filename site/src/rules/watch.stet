@@ -20,6 +20,7 @@ pub type Watch {
   // So a watch follows from its progress, and holds only what an operator could have done.
   claim 1 <= @night.number <= last_night and @night == Night(@night.number)
   claim every at in 0..@orders.size { was_allowed(@night, @orders, at) }
+  claim every timed in @orders { makes_sense(timed, @night) }
   claim every method {
     @night == old @night and @station.journal.starts_with(old @station.journal)
   }
@@ -31,6 +32,17 @@ spec fn was_allowed(night: Night, orders: [TimedOrder], at: Int) -> Bool {
   played(night, orders[..at], orders[at].tick) is some(station)
     and station.now() == orders[at].tick
     and is_allowed(orders[at].order, night, station)
+}
+
+// Whatever `is_allowed` says, the log never has an order that is outside the shift, or that names
+// something which isn't there.
+spec fn makes_sense(timed: TimedOrder, night: Night) -> Bool {
+  handover <= timed.tick < dawn and match timed.order {
+    :give(id) => 0 <= id < night.passes.size
+    :reorder(satellite, id, before) => night.pictures.get(id)?.satellite == satellite
+      and night.pictures.get(before else id)?.satellite == satellite
+    :jam | :free => true
+  }
 }
 
 // Orders are given during the shift, about a pass that hasn't set or the files of one recorder.

@@ -48,8 +48,24 @@ pub spec fn cleared_in(entries: [Entry]) -> [Picture] {
   entries.flat_map(entry => if entry.event is :cleared(one) { [one] } else { [] })
 }
 
-// An entry adds its picture to one of its own satellite's lists, and changes no other list.
+// An entry adds its picture to its own satellite's lists, and changes no others.
 pub proof fn one_more_entry(entries: [Entry], entry: Entry) {
+  claim every satellite: Satellite {
+    of(satellite, taken_in(entries + [entry]))
+      == of(satellite, taken_in(entries))
+        + if entry.event is :stored(one) | :lost(one) and one.satellite == satellite {
+          [one]
+        } else {
+          []
+        }
+  }
+
+  claim every satellite: Satellite {
+    of(satellite, lost_in(entries + [entry]))
+      == of(satellite, lost_in(entries))
+        + if entry.event is :lost(one) and one.satellite == satellite { [one] } else { [] }
+  }
+
   claim every satellite: Satellite {
     of(satellite, cleared_in(entries + [entry]))
       == of(satellite, cleared_in(entries))

@@ -119,7 +119,7 @@ pub fn Station.obey(edit self, order: Order) {
     if (old self).has_kept_up_with(night) { @has_kept_up_with(night) }
   }
 
-  // Each order takes effect, and only its own.
+  // Only an order to jam or free moves the jam, and only an order to give changes the plan.
   claim @is_jammed == (order == :jam or (old @is_jammed and order != :free))
   claim if order is :give(pass) { @plan.given.last() == pass } else { @plan == old @plan }
 
@@ -252,7 +252,11 @@ fn Station.take_picture(edit self, picture: Picture, tick: Int) {
     or @journal == old @journal + [Entry { tick, event: :lost(picture) }]
 
   has_room = @recorders[Int(picture.satellite)].store(picture)
-  @journal.push(Entry { tick, event: if has_room { :stored(picture) } else { :lost(picture) } })
+  entry = Entry { tick, event: if has_room { :stored(picture) } else { :lost(picture) } }
+
+  // Without this step, the proof needs a long search.
+  proof journal.one_more_entry(@journal, entry)
+  @journal.push(entry)
   @pictures_taken += 1
 }
 

@@ -31,34 +31,61 @@ The brief left these open, so they are this page's choices.
 - A night follows from its number. The forecast plays it through, rain and noise included, so it is
   exact until the next order. It stops at 04:00, and takes a jam to last until it is freed.
 - A reload brings the shift back, paused. With several tabs, it is the one that moved last.
+- An order has to come during the shift, and give a pass that hasn't set, move a file among its own
+  recorder's, jam a free dish or free a jammed one. A save with any other order, or with its orders out
+  of time order, is refused, and the page starts night 1.
 
 ## The rules, and what is proved
 
-The rules are in site/src/rules, which has no vars or views. The proofs cover every input, for calls
-that return.
+The rules are in site/src/rules, which has no vars or views. The page keeps its whole shift in one
+`Watch`, and what follows is proved of the station in it, for every night and any orders. The proofs
+cover calls that return, and don't say that nothing panics.
 
 **The dish serves one satellite at a time, with turning time between them** (dish, aim, station).
 Any two contacts are at least 20 seconds apart, and far enough apart to turn from one to the other at
-2° a second. The dish never moves faster than that, stays still while jammed, and serves only a
-target that it is pointing at. On each tick, no satellite but the one being served gains a piece on
-the ground. That the target is the right place in the sky, and that the dish does get there and lock
-on, are only tested.
+2° a second on each axis. The dish never moves faster than that, and stays still from an order to jam
+it until an order to free it. When it is free it goes to the pass that the plan picks, which is the
+one that was given last for as long as that is up. It serves a satellite only while it points at that
+satellite's place on its track, and on each tick no other satellite gains a piece on the ground. That
+the tracks are true orbits, that the dish does get there and lock on, and the plan's other choices
+are only tested.
 
-**A file is cleared only after every piece is on the ground** (recorder, pieces). Every cleared file
-has all its pieces, and a piece counts as received only if it was heard. Every picture that a
-recorder was handed is on board, cleared or lost, exactly once. A new picture is refused just when it
-doesn't fit, and no recorder holds more than its capacity.
+**A file is cleared only after every piece is on the ground** (recorder, pieces, station, night).
+Every cleared file has all its pieces. Sending changes one piece of one file, which counts as received
+just when the dish is serving its satellite and the signal, at that height and in that rain, is above
+the noise. Height never hurts the signal, and rain never helps it. The figures for signal and rain,
+which file is sent next, and that a whole file is cleared at once, are only tested.
 
-**Repeat requests name exactly the missing pieces** (pieces, recorder). A request names every piece
-of its file that isn't on the ground and no other, and those are the pieces that are marked to be
-sent again. When requests go up, and how they are put into words, are only tested.
+**Repeat requests name exactly the missing pieces** (pieces, recorder, station). Each request in the
+journal names every piece of its file that wasn't on the ground and no other, and those are the pieces
+that are marked to be sent again. Requests go up only to the satellite that is being served, when the
+contact begins and every 60 seconds after that, and then each file that has holes and nothing left to
+send gets one. A file's panel is handed its latest. Putting a request into words is only tested.
 
-It is also proved that height never hurts the signal and rain never helps it, and that the plan picks
-the pass that was given last for as long as that is up.
+**No picture goes astray** (station, recorder, journal). Each of the night's pictures is handed to its
+own satellite's recorder, once, on the tick that it is taken. From then on it is on board, cleared or
+lost, and just one of those. It is lost just when it doesn't fit, and no recorder holds more than its
+satellite's capacity. This relies on the night's pictures being in time order, which is checked as
+each night is made.
 
-Everything else is only tested: the orbits, the overflow forecast, the score, saving, and all that the
-page shows. The page tests read back its figures, lists and charts. How the pictures and the scenery
-look was judged by eye.
+**The journal agrees with the recorders** (journal, station). Its Recorded, Overflow and Cleared
+entries are just the pictures that each recorder kept, lost and cleared, in order, and so are the
+lists that the gallery and the alarm are handed. Each entry has the tick that it was written on, and
+none is changed later. The log's words and the timeline's lines are only tested.
+
+**The forecast is exact until the next order** (watch, history, forecast). If no more orders are
+given, the station at 04:00 is the one that was forecast, down to its journal and its dish's record.
+A Give button's figure is that same forecast with one more order, so it is exact once its pass is
+within two minutes. Before then, the button supposes that the order is put off until that time. The
+plan is proved to pick the same passes meanwhile, and that the night then ends the same way is only
+tested, on generated nights and orders. So are the overflow times on the recorders' cards.
+
+**A save opens just when a shift could have made it** (watch), by the rule for orders above, and it
+opens with the same station as that shift had. Writing it as text and reading it back are only tested.
+
+The score is only tested too, as are the few lines in state/ that hand the watch to the forecast and
+the views, and all that the page shows. The page tests read back its figures, lists and charts. How
+the pictures and the scenery look was judged by eye.
 
     stet prove --thorough
     stet test --thorough --scripts
@@ -66,7 +93,9 @@ look was judged by eye.
 ## The code
 
 In site/src, rules/ is the simulation, state/ holds the shift and its clock, views/ has the panels,
-and drawing/ has the dish's geometry and paints the pictures.
+and drawing/ has the dish's geometry and paints the pictures. Two files in rules/ are only for the
+proofs: history.stet says what a night and its orders add up to, and station_terms.stet has the terms
+of the station's claims.
 
 The page uses Stet's look, icons, sortable lists, data tables, dialogs, menus, toasts, tooltips and
 shortcuts. It leaves out tabs and panes, since an operator watches all the panels at once and they

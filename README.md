@@ -80,8 +80,10 @@ within two minutes. Before then, the button supposes that the order is put off u
 plan is proved to pick the same passes meanwhile, and that the night then ends the same way is only
 tested, on generated nights and orders. So are the overflow times on the recorders' cards.
 
-**A save opens just when a shift could have made it** (watch), by the rule for orders above, and it
-opens with the same station as that shift had. Writing it as text and reading it back are only tested.
+**A save opens just when a shift could have made it** (watch), and it opens with the same station as
+that shift had. Its orders are in time order and inside the shift, and none names a pass that isn't
+there or another satellite's picture. The rest of the rule for orders, and writing a save as text and
+reading it back, are only tested.
 
 The score is only tested too, as are the few lines in state/ that hand the watch to the forecast and
 the views, and all that the page shows. The page tests read back its figures, lists and charts. How

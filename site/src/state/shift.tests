@@ -1,6 +1,6 @@
 import test_tabs { css, open_tab, wait }
 import ../drawing/darkroom { Darkroom }
-import ../operator { NoPaint, open_paused, play_for, time_on }
+import ../operator { NoPaint, open_paused, play_for, skip_passes, time_on }
 
 with test_tabs, Darkroom = NoPaint {}
 
@@ -41,6 +41,16 @@ test "two tabs don't disturb each other" {
   second.click("Jam the dish")
   play_for(first, 1s)
   expect first.is_visible("Locked on Petrel") and second.is_visible("Free the dish")
+}
+
+test "a reload brings back this tab's shift, though another tab has moved since" {
+  set_time_limit(120s)
+  first = open_paused()
+  second = open_paused()
+  skip_passes(first, 3)
+  second.click("Jam the dish")
+  first.reload()
+  expect time_on(first) == "22:44:20" and first.is_visible("Jam the dish")
 }
 
 test "the night goes on when there is no room to save it" {

@@ -1,4 +1,4 @@
-import test_tabs { css, open_tab, wait }
+import test_tabs { BrowserTab, css, open_tab, wait }
 import ../drawing/darkroom { Darkroom }
 import ../operator { NoPaint, open_paused, play_for, skip_passes, time_on }
 
@@ -51,6 +51,28 @@ test "a reload brings back this tab's shift, though another tab has moved since"
   second.click("Jam the dish")
   first.reload()
   expect time_on(first) == "22:44:20" and first.is_visible("Jam the dish")
+}
+
+type Deed = skip | jam_or_free | reload
+type Deeds = List<(Bool, Deed)> where it.size <= 4
+
+fn shift_in(tab: BrowserTab) -> List<Text> { tab.texts(css(".top-bar, .dish-panel, .log")) }
+
+test "whatever is done in two tabs, each reloads as it was, and paused" (deeds: Deeds) {
+  set_time_limit(240s)
+  (first, second) = (open_paused(), open_paused())
+  for (is_first, deed) in deeds + [(true, Deed.reload), (false, Deed.reload)] {
+    tab = if is_first { first } else { second }
+    match deed {
+      :skip => skip_passes(tab, 1)
+      :jam_or_free => tab.press("j")
+      :reload => {
+        before = shift_in(tab)
+        tab.reload()
+        expect shift_in(tab) == before and tab.is_visible("Play")
+      }
+    }
+  }
 }
 
 test "the night goes on when there is no room to save it" {

@@ -1,6 +1,6 @@
 // Steps that the page tests share.
 import browser
-import test_tabs { BrowserTab, open_tab, role, wait }
+import test_tabs { BrowserTab, open_blank_tab, open_tab, role, wait }
 import ./drawing/darkroom { Darkroom }
 import ./rules/fleet { Satellite }
 
@@ -12,8 +12,17 @@ pub fn open_paused() -> BrowserTab {
   tab
 }
 
+// Opens a new tab, in a browser where an earlier visit left this text.
+pub fn open_saved(text: Str) -> BrowserTab {
+  tab = open_blank_tab()
+  tab.store(:local, "shift", text)
+  tab.visit("/")
+  tab.set_frame_rate(4)
+  tab
+}
+
 pub fn skip_passes(tab: BrowserTab, count: Int) {
-  for _ in 0..count { tab.click("Skip to the next pass") }
+  for _ in 0..count { tab.click(role(:button, "Skip to the next pass")) }
 }
 
 pub fn time_on(tab: BrowserTab) -> Text { tab.texts(role(:timer)).join("") }

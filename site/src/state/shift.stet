@@ -7,11 +7,16 @@ import ../rules/station { Order, TimedOrder }
 import ../rules/tally { Tally }
 import ../rules/watch { Watch }
 
-// This is only read when the page opens, so each tab works a shift of its own. It is
+// Each tab works a shift of its own, and a new tab picks up the one that moved last. These are
 // written on every tick, so a notice that saving failed could never be dismissed.
-live saved = storage.slot("shift", Progress {}, shows_notice: false)
-var watch = Watch.resume(@saved.value) else Watch(1)
-pub var is_resumed = @watch.progress() != Progress {}
+live own_save = storage.slot("own_shift", Progress {}, area: :session, shows_notice: false)
+live latest_save = storage.slot("shift", Progress {}, shows_notice: false)
+var opening = @own_save.found else @latest_save.found
+var watch = Watch.resume(@opening else Progress {}) else Watch(1)
+pub var is_resumed = @opening == @watch.progress()
+
+// Another tab may replace the latest save before this one has moved.
+task keep_the_opening { @own_save.set(@watch.progress()) }
 
 // The forecast reads only these two, so it isn't worked out again on each tick.
 pub live tonight = @watch.night
@@ -48,7 +53,10 @@ pub fn order(given: Order) {
   if @watch.order(given) { save() }
 }
 
-fn save() { @saved.set(@watch.progress()) }
+fn save() {
+  @own_save.set(@watch.progress())
+  @latest_save.set(@watch.progress())
+}
 
 // Returns how the night would end after one more order.
 pub fn what_if(extra: TimedOrder) -> Tally {

@@ -1,6 +1,6 @@
 import test_tabs { BrowserTab, css, open_tab, wait }
 import ../drawing/darkroom { Darkroom }
-import ../operator { NoPaint, open_paused, play_for, skip_passes, time_on }
+import ../operator { NoPaint, open_paused, open_saved, play_for, skip_passes, time_on }
 
 with test_tabs, Darkroom = NoPaint {}
 
@@ -20,17 +20,13 @@ test "a reload brings back the same shift, paused" {
 
 test "a save that makes no sense starts the first night" {
   set_time_limit(120s)
-  tab = open_paused()
-  tab.store(
-    :local,
-    "shift",
+  tab = open_saved(
     each(
       "nonsense",
       `{"night_number":2,"now":-5,"orders":[]}`,
       `{"night_number":2,"now":60,"orders":[{"tick":-5,"order":"jam"}]}`,
-    ),
+    )
   )
-  tab.reload()
   expect tab.is_visible("Night 1") and time_on(tab) == "22:04:00"
 }
 
@@ -53,25 +49,29 @@ test "a reload brings back this tab's shift, though another tab has moved since"
   expect time_on(first) == "22:44:20" and first.is_visible("Jam the dish")
 }
 
-type Deed = skip | jam_or_free | reload
-type Deeds = List<(Bool, Deed)> where it.size <= 4
+test "a new tab picks up the shift that moved last, and keeps it from then on" {
+  set_time_limit(120s)
+  first = open_paused()
+  skip_passes(first, 1)
+  second = open_tab("/")
+  expect time_on(second) == "22:07:30" and second.is_visible("Play")
+  skip_passes(first, 2)
+  second.reload()
+  expect time_on(second) == "22:07:30" and time_on(open_tab("/")) == "22:44:20"
+}
 
 fn shift_in(tab: BrowserTab) -> List<Text> { tab.texts(css(".top-bar, .dish-panel, .log")) }
 
-test "whatever is done in two tabs, each reloads as it was, and paused" (deeds: Deeds) {
-  set_time_limit(240s)
-  (first, second) = (open_paused(), open_paused())
-  for (is_first, deed) in deeds + [(true, Deed.reload), (false, Deed.reload)] {
-    tab = if is_first { first } else { second }
-    match deed {
-      :skip => skip_passes(tab, 1)
-      :jam_or_free => tab.press("j")
-      :reload => {
-        before = shift_in(tab)
-        tab.reload()
-        expect shift_in(tab) == before and tab.is_visible("Play")
-      }
-    }
+// N moves the clock, J gives an order, and X does nothing.
+test "whatever is done in two tabs, each reloads as it was, and paused" {
+  set_time_limit(120s)
+  tabs = [open_paused(), open_paused()]
+  tabs[0].press(each("x", "n", "j"))
+  tabs[1].press(each("x", "n", "j"))
+  for tab in tabs {
+    before = shift_in(tab)
+    tab.reload()
+    expect shift_in(tab) == before and tab.is_visible("Play")
   }
 }
 

@@ -1,6 +1,6 @@
 import test_tabs { css }
 import ../drawing/darkroom { Darkroom }
-import ../operator { NoPaint, open_paused, skip_passes, time_on }
+import ../operator { NoPaint, open_paused, open_saved, skip_passes, time_on }
 
 with test_tabs, Darkroom = NoPaint {}
 
@@ -24,9 +24,7 @@ test "starting again asks first, and then forgets the orders" {
 
 test "there is no night after the last one that can be saved" {
   set_time_limit(120s)
-  tab = open_paused()
-  tab.store(:local, "shift", `{"night_number":1000000000,"now":4320,"orders":[]}`)
-  tab.reload()
+  tab = open_saved(`{"night_number":1000000000,"now":4320,"orders":[]}`)
   expect tab.is_disabled("Next night")
   tab.click("Look around")
   tab.click("Night 1000000000")

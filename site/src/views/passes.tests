@@ -1,6 +1,6 @@
 import test_tabs { BrowserTab, css }
 import ../drawing/darkroom { Darkroom }
-import ../operator { NoPaint, open_paused, play_for, skip_passes }
+import ../operator { NoPaint, open_paused, open_saved, play_for, skip_passes }
 
 with test_tabs, Darkroom = NoPaint {}
 
@@ -72,10 +72,8 @@ test "a button's tip says how many pictures will be lost after it is pressed" {
 
 test "on another night, after other orders, a pass given far ahead scores what its button said" {
   set_time_limit(120s)
-  tab = open_paused()
   orders = `[{"tick":50,"order":{"give":1}},{"tick":90,"order":"jam"},{"tick":130,"order":"free"}]`
-  tab.store(:local, "shift", "\{\"night_number\":7,\"now\":140,\"orders\":{orders}}")
-  tab.reload()
+  tab = open_saved("\{\"night_number\":7,\"now\":140,\"orders\":{orders}}")
   for _ in 0..2 { tab.click("Later passes") }
   (before, gain) = (forecast_on(tab), stars_in(tab, ".pass:last-of-type button b"))
   tab.click(css(".pass:last-of-type button"))

@@ -1,4 +1,4 @@
-import test_tabs { BrowserTab, css, open_tab, wait }
+import test_tabs { BrowserTab, css, open_tab, role, wait }
 import ../drawing/darkroom { Darkroom }
 import ../operator { NoPaint, open_paused, open_saved, play_for, skip_passes, time_on }
 
@@ -80,4 +80,11 @@ test "the night goes on when there is no room to save it" {
   tab.set_storage_full(true)
   play_for(tab, 2s)
   expect time_on(tab) == "22:05:00"
+}
+
+test "the operator is told when there is no room to save" {
+  tab = open_paused()
+  tab.set_storage_full(true)
+  tab.press("j")
+  expect tab.is_visible("This shift isn't being saved, so a reload would lose it.")
 }

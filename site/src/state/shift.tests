@@ -60,7 +60,7 @@ test "a new tab picks up the shift that moved last, and keeps it from then on" {
   expect time_on(second) == "22:07:30" and time_on(open_tab("/")) == "22:44:20"
 }
 
-fn shift_in(tab: BrowserTab) -> List<Text> { tab.texts(css(".top-bar, .dish-panel, .log")) }
+fn shift_in(tab: BrowserTab) -> List<Text> { tab.texts(css(".clock, .scores, .dish-panel, .log")) }
 
 // N moves the clock, J gives an order, and X does nothing.
 test "whatever is done in two tabs, each reloads as it was, and paused" {
@@ -82,9 +82,24 @@ test "the night goes on when there is no room to save it" {
   expect time_on(tab) == "22:05:00"
 }
 
+const unsaved = "This shift isn't being saved, so a reload would lose it."
+
 test "the operator is told when there is no room to save" {
   tab = open_paused()
   tab.set_storage_full(true)
   tab.press("j")
-  expect tab.is_visible("This shift isn't being saved, so a reload would lose it.")
+  expect tab.is_visible(unsaved)
+}
+
+test "that warning shows just when a reload would lose something" {
+  set_time_limit(120s)
+  tab = open_paused()
+  for key in ["j", "n"] {
+    tab.set_storage_full(each(false, true))
+    tab.press(key)
+  }
+
+  (before, was_warned) = (shift_in(tab), tab.is_visible(unsaved))
+  tab.reload()
+  expect was_warned == (shift_in(tab) != before)
 }

@@ -31,7 +31,7 @@ The brief left these open, so they are this page's choices.
 - A night follows from its number. The forecast plays it through, rain and noise included, so it is
   exact until the next order. It stops at 04:00, and takes a jam to last until it is freed.
 - A reload brings back that tab's own shift, paused. A new tab picks up the shift that moved last,
-  which is the only one that outlasts its tab.
+  which is the only one that outlasts its tab. If the browser won't save, the top bar says so.
 - An order has to come during the shift, and give a pass that hasn't set, move a file among its own
   recorder's, jam a free dish or free a jammed one. A save with any other order, or with its orders out
   of time order, is refused, and the page starts night 1.

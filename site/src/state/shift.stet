@@ -8,9 +8,11 @@ import ../rules/tally { Tally }
 import ../rules/watch { Watch }
 
 // Each tab works a shift of its own, and a new tab picks up the one that moved last. These are
-// written on every tick, so a notice that saving failed could never be dismissed.
+// written on every tick, so the slots' own notice of a failure could never be dismissed.
 live own_save = storage.slot("own_shift", Progress {}, area: :session, shows_notice: false)
 live latest_save = storage.slot("shift", Progress {}, shows_notice: false)
+pub live is_unsaved = @own_save.has_failed or @latest_save.has_failed
+
 var opening = @own_save.found else @latest_save.found
 var watch = Watch.resume(@opening else Progress {}) else Watch(1)
 pub var is_resumed = @opening == @watch.progress()

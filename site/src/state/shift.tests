@@ -82,7 +82,7 @@ test "the night goes on when there is no room to save it" {
   expect time_on(tab) == "22:05:00"
 }
 
-const unsaved = "This shift isn't being saved, so a reload would lose it."
+const unsaved = "This shift isn't being saved, so leaving the page may lose it."
 
 test "the operator is told when there is no room to save" {
   tab = open_paused()

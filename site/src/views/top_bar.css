@@ -21,6 +21,8 @@ h1 { display: flex; align-items: center; gap: 0.5rem; font-size: 1.1rem; }
 .scores { flex: 1 0 auto; display: flex; justify-content: end; gap: 1.25rem; margin: 0; }
 .scores dd { font-size: 1.15rem; }
 
+.unsaved { flex-basis: 100%; margin: 0; padding-block: 0.35rem; }
+
 /* On a small screen the bar scrolls away, and the clock stays within reach of a thumb. */
 @media (max-width: 1180px) {
   .top-bar { position: static; column-gap: 0.75rem; }

@@ -22,6 +22,11 @@ pub view TopBar() {
     <div class="controls">
       <NightMenu/><button on.click={commands.show_help(true)}>"How it works"</button>
     </div>
+    if shift.is_unsaved {
+      <p class="alert warning unsaved" role="alert">
+        "This shift isn't being saved, so leaving the page may lose it."
+      </p>
+    }
   </header>
 }
 

@@ -30,6 +30,14 @@ test "a save that makes no sense starts the first night" {
   expect tab.is_visible("Night 1") and time_on(tab) == "22:04:00"
 }
 
+test "a save that is refused is kept, though the first night is saved in its place" {
+  set_time_limit(120s)
+  text = `{"night_number":12,"now":600,"orders":[{"tick":60,"order":"free"}]}`
+  tab = open_saved(text)
+  wait(1s)
+  expect tab.stored(:local, "shift.unread") == text
+}
+
 test "two tabs don't disturb each other" {
   set_time_limit(120s)
   first = open_paused()

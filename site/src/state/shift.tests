@@ -38,6 +38,22 @@ test "a save that is refused is kept, though the first night is saved in its pla
   expect tab.stored(:local, "shift.unread") == text
 }
 
+test "any save either opens, or is kept and the operator is told" {
+  set_time_limit(120s)
+  (text, opens) = each(
+    (`{"night_number":2,"now":60,"orders":[{"tick":50,"order":"jam"}]}`, true),
+    (`{"night_number":2,"now":60,"orders":[{"tick":50,"order":{"give":20}}]}`, false),
+    (`{"night_number":2,"now":60,"orders":[{"tick":50,"order":"dance"}]}`, false),
+    (`{"night_number":2,"now":9999,"orders":[]}`, false),
+    (`{"night_number":2,"no`, false),
+  )
+  tab = open_saved(text)
+  wait(1s)
+  expect tab.is_visible(if opens { "Night 2" } else { "Night 1" })
+  expect tab.is_visible("The saved shift couldn't be opened, so this is a new one.") == not opens
+  expect tab.stored(:local, "shift.unread") == if opens { none } else { some(text) }
+}
+
 test "two tabs don't disturb each other" {
   set_time_limit(120s)
   first = open_paused()

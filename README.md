@@ -34,7 +34,8 @@ The brief left these open, so they are this page's choices.
   which is the only one that outlasts its tab. If the browser won't save, the top bar says so.
 - An order has to come during the shift, and give a pass that hasn't set, move a file among its own
   recorder's, jam a free dish or free a jammed one. A save with any other order, or with its orders out
-  of time order, is refused, and the page starts night 1.
+  of time order, is refused. The page then says so and starts night 1, and keeps that save in the
+  browser's storage as `shift.unread`.
 
 ## The rules, and what is proved
 

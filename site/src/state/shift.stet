@@ -1,4 +1,5 @@
 // The night that the operator is working.
+import json
 import storage
 import ../rules/forecast
 import ../rules/progress { Progress }
@@ -16,9 +17,17 @@ pub live is_unsaved = @own_save.has_failed or @latest_save.has_failed
 var opening = @own_save.found else @latest_save.found
 var watch = Watch.resume(@opening else Progress {}) else Watch(1)
 pub var is_resumed = @opening == @watch.progress()
+pub var was_refused = not @is_resumed and (@opening is not none or @latest_save.is_unreadable)
 
-// Another tab may replace the latest save before this one has moved.
-task keep_the_opening { @own_save.set(@watch.progress()) }
+task keep_the_opening {
+  // A slot puts text that it can't read under this key too, where a later version could find it.
+  if not @is_resumed and @opening is some(refused) {
+    _ = Storage.set(:local, "shift.unread", json.encode(refused))
+  }
+
+  // Another tab may replace the latest save before this one has moved.
+  @own_save.set(@watch.progress())
+}
 
 // The forecast reads only these two, so it isn't worked out again on each tick.
 pub live tonight = @watch.night

@@ -1,4 +1,4 @@
-// Tells the operator when a picture is lost, wherever on the page she is looking.
+// Tells the operator when a picture or a save is lost, wherever on the page she is looking.
 import widgets/toasts { ToastList }
 import ../rules/fleet { Picture }
 import ../state/shift
@@ -12,6 +12,13 @@ pub view Alarms() {
     lost = shift.station.pictures_lost()
     if lost.size > @announced { toasts.show(describe(lost[@announced..]), kind: :warning) }
     @announced = lost.size
+  }
+
+  task announce_a_refused_save {
+    if shift.was_refused {
+      words = "The saved shift couldn't be opened, so this is a new one."
+      toasts.show(words, kind: :warning, duration: 0s)
+    }
   }
 
   <ToastList/>

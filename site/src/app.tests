@@ -21,6 +21,14 @@ test "the keys do what the guide says, and the clock waits while it is read"
   expect time_on(tab).starts_with("22:08")
 }
 
+test "holding N skips one pass" with Darkroom = NoPaint {} {
+  set_time_limit(120s)
+  tab = open_paused()
+  tab.key_down("n")
+  for _ in 0..5 { tab.key_repeat("n") }
+  expect time_on(tab) == "22:07:30"
+}
+
 test "an overflow is announced once, when the time that was predicted has come"
     with Darkroom = NoPaint {} {
   set_time_limit(120s)

@@ -29,6 +29,20 @@ test "holding N skips one pass" with Darkroom = NoPaint {} {
   expect time_on(tab) == "22:07:30"
 }
 
+test "holding any shortcut does no more than pressing it" with Darkroom = NoPaint {} {
+  set_time_limit(120s)
+  tab = open_paused()
+
+  // The guide takes the keys once it is open, so it comes last.
+  for command in commands.all.sorted_by(command => command.id == :help) {
+    tab.key_down(command.keys)
+    pressed = tab.screen()
+    tab.key_repeat(command.keys)
+    expect tab.screen() == pressed
+    tab.key_up(command.keys)
+  }
+}
+
 test "an overflow is announced once, when the time that was predicted has come"
     with Darkroom = NoPaint {} {
   set_time_limit(120s)

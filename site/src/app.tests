@@ -33,6 +33,9 @@ test "holding any shortcut does no more than pressing it" with Darkroom = NoPain
   set_time_limit(120s)
   tab = open_paused()
 
+  // This button has no tooltip for a key to dismiss.
+  tab.click("1×")
+
   // The guide takes the keys once it is open, so it comes last.
   for command in commands.all.sorted_by(command => command.id == :help) {
     tab.key_down(command.keys)

@@ -19,6 +19,9 @@ pub fn show_help(is_shown: Bool) { @shows_help = is_shown }
 
 pub fn press(key: KeyEvent) {
   chosen = @listener.press(key, all) else return
+
+  // A key that is held down would flip a switch to and fro, or skip the whole night.
+  if key.repeat { return }
   match chosen {
     :play_or_pause => playback.toggle()
     :skip => playback.skip_to_next_pass()

@@ -1,4 +1,4 @@
-import test_tabs { css }
+import test_tabs { css, role, wait }
 import ../drawing/darkroom { Darkroom }
 import ../operator { NoPaint, open_paused }
 
@@ -15,6 +15,15 @@ test "the timeline marks every overflow that is coming" {
     tab.attribute(css(".of-ember [aria-label='23:27: no room for Tinder Flats']"), "style") else ""
   expect mark.contains("24.35%")
   expect (tab.attribute(css(".rainfall"), "d") else "").contains("L264 0L288 0L312 -8")
+}
+
+test "the keyboard can find out when a later overflow comes, and what it loses" {
+  set_time_limit(120s)
+  tab = open_paused()
+  tab.focus(css(".pass.of-ember button"))
+  for _ in 0..3 { tab.press("tab") }
+  wait(1s)
+  expect tab.texts(role(:tooltip)) == ["01:38: no room for Cyclone Cleo"]
 }
 
 test "with the dish jammed, a recorder's line only climbs" {

@@ -46,6 +46,12 @@ test "holding any shortcut does no more than pressing it" with Darkroom = NoPain
   }
 }
 
+test "whatever has a tooltip can be reached with Tab" with Darkroom = NoPaint {} {
+  tab = open_paused()
+  expect tab.count(css("[data-tip]")) > 0
+  expect tab.count(css("[data-tip]:not(button):not([tabindex='0'])")) == 0
+}
+
 test "an overflow is announced once, when the time that was predicted has come"
     with Darkroom = NoPaint {} {
   set_time_limit(120s)

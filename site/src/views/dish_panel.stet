@@ -61,7 +61,7 @@ view Instruments() {
     <div>
       <dt>"Weather"</dt><dd>{signal.describe_rain(shift.tonight.rain_at(shift.last_tick))}</dd>
     </div>
-    <div data-tip="The chance that each piece gets through">
+    <div tabindex="0" data-tip="The chance that each piece gets through">
       <dt>"Signal"</dt>
       <dd class="signal" class.weak={@quality < 65}>
         <span class="bars"><span style.width="{@quality}%"></span></span>"{@quality}%"

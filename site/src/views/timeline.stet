@@ -95,6 +95,7 @@ view RecorderLane(satellite: Satellite) {
       <span
         class="overflow"
         role="img"
+        tabindex="0"
         aria-label={words}
         data-tip={words}
         style.left="{percent(picture.taken_at)}%"

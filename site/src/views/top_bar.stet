@@ -64,14 +64,14 @@ view Scores() {
   live lead = shift.expected.score - shift.on_autopilot.score
 
   <dl class="scores">
-    <div data-tip="The stars of the pictures that are home, less those of the ones that were lost">
+    <div tabindex="0" data-tip="The stars of the pictures that are home, less those of the ones that were lost">
       <dt>"Score"</dt><dd>"{shift.so_far.score}★"</dd>
     </div>
-    <div data-tip="Your score at 04:00, if you change nothing more">
+    <div tabindex="0" data-tip="Your score at 04:00, if you change nothing more">
       <dt>"Forecast"</dt>
       <dd class.success={@lead > 0} class.danger={@lead < 0}>"{shift.expected.score}★"</dd>
     </div>
-    <div data-tip="What the station would score tonight on autopilot">
+    <div tabindex="0" data-tip="What the station would score tonight on autopilot">
       <dt>"To beat"</dt><dd>"{shift.on_autopilot.score}★"</dd>
     </div>
   </dl>

@@ -1,4 +1,4 @@
-import test_tabs { css }
+import test_tabs { css, wait }
 import ../drawing/darkroom { Darkroom }
 import ../operator { NoPaint, open_paused, open_saved, skip_passes, time_on }
 
@@ -20,6 +20,16 @@ test "starting again asks first, and then forgets the orders" {
   expect time_on(tab) == "22:04:00" and tab.is_visible("Jam the dish")
   expect tab.texts(css(".scores dd")) == ["0★", "48★", "48★"]
   expect tab.texts(css(".passes h2")) == ["Passes 22:01–22:24"]
+}
+
+test "dawn doesn't come while the operator is being asked whether to leave" {
+  set_time_limit(120s)
+  tab = open_saved(`{"night_number":1,"now":4300,"orders":[]}`)
+  tab.click("Play")
+  tab.click("Night 1")
+  tab.click("Start this night again")
+  wait(2s)
+  expect tab.texts(css("dialog h2")) == ["Leave this shift?"]
 }
 
 test "there is no night after the last one that can be saved" {

@@ -32,6 +32,23 @@ test "dawn doesn't come while the operator is being asked whether to leave" {
   expect tab.texts(css("dialog h2")) == ["Leave this shift?"]
 }
 
+test "thinking better of any choice in the menu leaves the shift and its clock as they were" {
+  set_time_limit(120s)
+  tab = open_saved(`{"night_number":2,"now":48,"orders":[]}`)
+  is_playing = each(true, false)
+  if is_playing { tab.click("Play") }
+  for choice in ["Start this night again", "Next night", "Previous night"] {
+    tab.click("Night 2")
+    tab.click(choice)
+    asked_at = time_on(tab)
+    wait(2s)
+    tab.click("Cancel")
+    expect time_on(tab) == asked_at
+    wait(1s)
+    expect (time_on(tab) != asked_at) == is_playing
+  }
+}
+
 test "there is no night after the last one that can be saved" {
   set_time_limit(120s)
   tab = open_saved(`{"night_number":1000000000,"now":4320,"orders":[]}`)

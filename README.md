@@ -21,7 +21,8 @@ autopilot by 04:00.
 - **Reorder downloads** by dragging a file, or with its arrow. Click a file to see its pieces.
 - **Jam the dish.** The satellite goes on sending, and the hole has to be requested afterward.
 - <kbd>P</kbd> pauses, <kbd>N</kbd> skips to the next pass, <kbd>J</kbd> jams and <kbd>?</kbd> opens
-  the guide. The clock hurries while the sky is empty.
+  the guide. The clock hurries while the sky is empty, and waits while the guide is open or you are
+  being asked whether to leave the shift.
 
 The brief left these open, so they are this page's choices.
 

@@ -21,7 +21,7 @@ pub live is_running = @is_playing and not shift.is_over
 pub live is_sky_empty = shift.station.plan.goal(shift.tonight.passes, shift.now) is none
 
 pub fn toggle() { @is_playing = not @is_playing }
-pub fn play() { @is_playing = true }
+pub fn set_playing(is_on: Bool) { @is_playing = is_on }
 pub fn set_speed(chosen: Int) { @speed = chosen }
 
 pub fn skip_to_next_pass() {

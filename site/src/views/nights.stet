@@ -12,12 +12,15 @@ pub fn begin(number: Int) {
   shift.begin(number)
   browsing.follow_the_clock()
   file_dialog.close()
-  playback.play()
+  playback.set_playing(true)
 }
 
 action ask_and_begin(number: Int) {
   skip if running
 
+  // The question covers the Pause button, so the clock waits for the answer.
+  was_playing = playback.is_playing
+  playback.set_playing(false)
   if shift.is_over
       or await dialog.confirm(
         "Leave this shift?",
@@ -25,6 +28,8 @@ action ask_and_begin(number: Int) {
         accept: "Start night {number}",
       ) {
     begin(number)
+  } else {
+    playback.set_playing(was_playing)
   }
 }
 

@@ -1,6 +1,6 @@
 import test_tabs { css }
 import ../drawing/darkroom { Darkroom }
-import ../operator { NoPaint, open_paused, skip_passes, time_on }
+import ../operator { NoPaint, open_paused, open_saved, skip_passes, time_on }
 
 with test_tabs, Darkroom = NoPaint {}
 
@@ -19,4 +19,14 @@ test "the report adds up to the night's totals, and leads to the next night" {
   expect totals == [36, 7, 13, 48]
   tab.click("Next night")
   expect tab.is_visible("Night 2") and time_on(tab) == "22:04:00" and tab.count(css("dialog")) == 0
+}
+
+test "once no order can be given, the panels offer only to open files" {
+  set_time_limit(120s)
+  tab = open_saved(`{"night_number":1,"now":4320,"orders":[{"tick":4000,"order":"jam"}]}`)
+  tab.click("Look around")
+  for panel in [".dish-panel", ".pass", ".recorder"] {
+    expect tab.count(css(panel)) > 0
+    expect tab.count(css("{panel} button:not(:disabled):not([aria-label^='Open '])")) == 0
+  }
 }

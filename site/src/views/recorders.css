@@ -10,6 +10,8 @@ h2 small { font-size: 0.75rem; font-weight: 400; color: var(--muted-foreground);
 
 .recorder :global(li) { gap: 0; padding: 0.25rem 0; border: 0; background: var(--muted); }
 .queue { gap: 0.3rem; margin-inline: -0.35rem; }
+.final { display: grid; margin-block: 0; padding: 0; list-style: none; }
+.recorder .final li { margin: 0; padding-left: 0.35rem; border-radius: var(--radius); }
 
 .file { flex: 1; display: grid; grid-template-columns: 4.5rem minmax(0, 1fr) auto; align-items: center; }
 .file .plain { display: block; width: 100%; padding: 0; }

@@ -16,7 +16,6 @@ pub view Recorders() {
 }
 
 view RecorderCard(satellite: Satellite) {
-  live queue = shift.station.recorder(satellite).queue
   live used = shift.station.recorder(satellite).used()
 
   <section
@@ -30,20 +29,32 @@ view RecorderCard(satellite: Satellite) {
     </header>
     <div class="gauge"><div style.width="{100 * @used / satellite.capacity}%"></div></div>
     if not shift.is_over { <Prediction satellite={satellite}/> }
-    if @queue.is_empty() { <p class="nothing">"Nothing on board."</p> }
+    <Queue satellite={satellite}/>
+  </section>
+}
+
+view Queue(satellite: Satellite) {
+  live queue = shift.station.recorder(satellite).queue
+  live first = @queue.first()?.picture.id
+  live label = "{satellite.title}'s downloads"
+
+  if @queue.is_empty() { <p class="nothing">"Nothing on board."</p> }
+  if shift.is_over {
+    <ul class="queue final" aria-label={@label}>
+      for file in @queue key file.picture.id { <li><QueuedFile file={file} first={@first}/></li> }
+    </ul>
+  } else {
     <Sortable
       class="queue"
       items={@queue}
       id={file => file.picture.id}
       name={file => file.picture.title}
-      label="{satellite.title}'s downloads"
+      label={@label}
       on.move={shift.order(:reorder(satellite, value.id, value.before))}
     >
-      view row(file) {
-        <QueuedFile file={file} first={@queue.first()?.picture.id}/>
-      }
+      view row(file) { <QueuedFile file={file} first={@first}/> }
     </Sortable>
-  </section>
+  }
 }
 
 view Prediction(satellite: Satellite) {

@@ -16,3 +16,14 @@ test "the log lists requests and orders, with the newest first" {
     "22:04 | Petrel | Repeat | Amber Shoals: 1–2, 7–11, 14, 19–20, 22, 28, 32, 34, 37, 45–46, 54",
   ]
 }
+
+test "a new night's log opens at its newest lines" {
+  set_time_limit(120s)
+  tab = open_paused()
+  tab.click("Next page")
+  tab.click("Night 1")
+  tab.click("Next night")
+  tab.click("Start night 2")
+  tab.click("Jam the dish")
+  expect tab.texts(css(".log td"))[..4] == ["22:04", "Dish", "Order", "Jammed"]
+}

@@ -22,6 +22,19 @@ test "starting again asks first, and then forgets the orders" {
   expect tab.texts(css(".passes h2")) == ["Passes 22:01–22:24"]
 }
 
+test "a night that is started again looks as it first did, wherever the operator had got to" {
+  set_time_limit(120s)
+  tab = open_paused()
+  at_first = tab.texts(css(".top-bar, main"))
+  skip_passes(tab, 3)
+  for button in ["Jam the dish", "Later passes", "Next page", "Night 1", "Start this night again"] {
+    tab.click(button)
+  }
+
+  tab.click("Start night 1")
+  expect tab.texts(css(".top-bar, main")) == at_first
+}
+
 test "dawn doesn't come while the operator is being asked whether to leave" {
   set_time_limit(120s)
   tab = open_saved(`{"night_number":1,"now":4300,"orders":[]}`)

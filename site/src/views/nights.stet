@@ -7,11 +7,13 @@ import ../state/browsing
 import ../state/playback
 import ../state/shift
 import ./file_dialog
+import ./station_log
 
 pub fn begin(number: Int) {
   shift.begin(number)
   browsing.follow_the_clock()
   file_dialog.close()
+  station_log.turn_to_the_newest()
   playback.set_playing(true)
 }
 

@@ -3,8 +3,11 @@ import extra/data_table { Query, column }
 import ../rules/logbook
 import ../state/shift
 
+var query = Query { page_size: 10 }
+
+pub fn turn_to_the_newest() { @query = @query.with_page(1) }
+
 pub view StationLog() {
-  var query = Query { page_size: 10 }
   live columns = [
     column("time", "Time", sortable: false),
     column("source", "Source", sortable: false, filter: true),

@@ -1,6 +1,6 @@
 // A satellite's recorder, which holds each picture until the ground has all of it.
 import ./fleet { Picture }
-import ./pieces { Pieces, Run, is_due, is_exact_request, names_the_holes }
+import ./pieces { Piece, Pieces, Run, is_due, is_exact_request, names_the_holes }
 
 pub data Download { picture: Picture, pieces: Pieces }
 pub data Request { picture: Picture, runs: List<Run> }
@@ -13,6 +13,15 @@ pub spec fn Request.is_right_for(self, file: Download) -> Bool {
   opaque
 
   @picture == file.picture and names_the_holes(@runs, file.pieces)
+}
+
+// The pieces that weren't on the ground are marked to be sent again, and the rest are still there.
+pub spec fn Download.is_after_requesting(self, before: Download) -> Bool {
+  @picture == before.picture
+    and @pieces.states.size == before.pieces.states.size
+    and every at, piece in before.pieces.states {
+      @pieces.states[at] == if piece == :received { Piece.received } else { Piece.requested }
+    }
 }
 
 pub type Recorder {
@@ -57,7 +66,9 @@ pub spec fn Recorder.on_the_ground(self) -> Int {
 // Returns false if the recorder overflows. The new picture is then lost, and the old ones are kept.
 pub fn Recorder.store(edit self, picture: Picture) -> Bool {
   claim @taken == old @taken + [picture]
-  claim result == (old @used() + picture.size() <= @capacity)
+
+  // The rule adds up the room for itself, so that it doesn't follow a slip in `used`.
+  claim result == ((old @queue).sum(file => file.size()) + picture.size() <= @capacity)
   claim if result {
     @lost == old @lost
       and @queue.size == old @queue.size + 1
@@ -113,6 +124,12 @@ pub fn Recorder.send(edit self, is_heard: Bool) -> Int? {
   @queue[at].picture.id
 }
 
+pub spec fn Recorder.has_marked_the_holes_of(self, before: Recorder) -> Bool {
+  @queue.size == before.queue.size and every at, file in before.queue {
+    if file.pieces.needs_request() { @queue[at].is_after_requesting(file) }
+  }
+}
+
 // Makes a repeat request for the first file that needs one.
 pub fn Recorder.request_repeat(edit self) -> Request? {
   claim (result is none) == every file in old @queue { not file.pieces.needs_request() }
@@ -125,7 +142,7 @@ pub fn Recorder.request_repeat(edit self) -> Request? {
     any at, file in old @queue {
       file.pieces.needs_request()
         and request.is_right_for(file)
-        and @queue[at].picture == file.picture
+        and @queue[at].is_after_requesting(file)
         and is_exact_request(request.runs, @queue[at].pieces)
         and not @queue[at].pieces.needs_request()
         and every other in 0..@queue.size { other == at or @queue[other] == old @queue[other] }

@@ -293,6 +293,15 @@ fn Station.listen(edit self, night: Night, pass: Pass, tick: Int) {
         and night.gets_through(pass, tick, Recorder.send.calls.size))
   }
 
+  // By the time that the satellite sends, it has marked the pieces that were just requested.
+  claim before Recorder.send(sending, _) {
+    if Recorder.send.calls.size == 0
+        and old @dish.activity() == :serving(pass.satellite)
+        and (tick - old @dish.current.from) * ticks.tick_seconds % 60 == 0 {
+      sending.has_marked_the_holes_of(old @recorder(pass.satellite))
+    }
+  }
+
   is_served = @dish.activity() == :serving(pass.satellite)
 
   // Repeat requests go up when a contact begins, and once a minute after that.
@@ -311,12 +320,14 @@ fn Station.request_repeats(edit self, satellite: Satellite, tick: Int) {
   claim @has_controls_of(old self) and @has_pieces_of(old self) and @has_pictures_of(old self)
   claim if @dish.activity() == :serving(satellite) { @has_asked_rightly_since(old self) }
   claim @has_asked_fully_since(old self, satellite) and @has_dated_entries_since(old self, tick)
+  claim @recorder(satellite).has_marked_the_holes_of(old @recorder(satellite))
 
   while @recorders[Int(satellite)].request_repeat() is some(request) {
     invariant @recorders[Int(satellite)].queue.size == old @recorder(satellite).queue.size
     invariant every at, file in old @recorder(satellite).queue {
       @recorders[Int(satellite)].queue[at] == file
         or (not @recorders[Int(satellite)].queue[at].pieces.needs_request()
+          and @recorders[Int(satellite)].queue[at].is_after_requesting(file)
           and @has_asked_for(file, old self))
     }
 

@@ -64,7 +64,10 @@ view Scores() {
   live lead = shift.expected.score - shift.on_autopilot.score
 
   <dl class="scores">
-    <div tabindex="0" data-tip="The stars of the pictures that are home, less those of the ones that were lost">
+    <div
+      tabindex="0"
+      data-tip="The stars of the pictures that are home, less those of the ones that were lost"
+    >
       <dt>"Score"</dt><dd>"{shift.so_far.score}★"</dd>
     </div>
     <div tabindex="0" data-tip="Your score at 04:00, if you change nothing more">

@@ -98,6 +98,12 @@ pub spec fn Recorder.has_piece_due(self) -> Bool {
 
 // Returns the place in the queue of the first file that has a piece to send.
 pub fn Recorder.next_to_send(self) -> Size? {
+  claim if result is some(at) {
+    every file in @queue[..at] {
+      every piece in file.pieces.states { not is_due(piece) }
+    }
+  }
+
   @queue.find_where(file => file.pieces.next_to_send() is not none)
 }
 
@@ -162,6 +168,10 @@ pub fn Recorder.clear_finished(edit self) -> Picture? {
       + if result is some(picture) { [picture] } else { [] }
   claim if result is some(picture) { @taken.has(picture) }
 
+  // The other files stay in the order that the operator gave them.
+  claim @queue == old @queue
+    or any at in 0..old @queue.size { @queue == (old @queue)[..at] + (old @queue)[at + 1..] }
+
   // The only copy of a piece is never deleted.
   claim every file in old @queue { file.pieces.is_complete() or @queue.has(file) }
 
@@ -171,14 +181,30 @@ pub fn Recorder.clear_finished(edit self) -> Picture? {
   file.picture
 }
 
+// The file is just before the other one, or last, and the rest are in the order that they were.
+pub spec fn is_after_moving(queue: [Download], was: [Download], id: Int, before: Int?) -> Bool {
+  is_possible =
+    was.any(file => file.picture.id == id) and was.any(file => file.picture.id == (before else id))
+  is_in_place = any at, file in queue {
+    file.picture.id == id and queue.get(at + 1)?.picture.id == before
+  }
+
+  queue.filter(file => file.picture.id != id) == was.filter(file => file.picture.id != id)
+    and if is_possible and before != id { is_in_place } else { queue == was }
+}
+
 // Moves a file to just before another, or to the end. Nothing moves if either has been cleared.
 pub fn Recorder.reorder(edit self, id: Int, before: Int?) {
-  claim is_permutation(@queue, old @queue)
+  claim is_permutation(@queue, old @queue) and is_after_moving(@queue, old @queue, id, before)
 
   from = @place_of(id) else return
   gap = if before is some(other) { @place_of(other) else return } else { @queue.size }
   file = @queue.remove(from)
-  @queue.insert(if gap > from { gap - 1 } else { gap }, file)
+  to = if gap > from { gap - 1 } else { gap }
+  @queue.insert(to, file)
+
+  // Without this step, the proof needs a long search.
+  prove before == id or @queue.get(to + 1)?.picture.id == before
 }
 
 pub fn Recorder.file(self, id: Int) -> Download? {

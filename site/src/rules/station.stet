@@ -7,7 +7,7 @@ import ./night { Night }
 import ./orbit { Pass }
 import ./pieces { Run }
 import ./plan { Plan }
-import ./recorder { Download, Recorder }
+import ./recorder { Download, Recorder, is_after_moving }
 import ./signal
 import ./ticks
 
@@ -122,6 +122,15 @@ pub fn Station.obey(edit self, order: Order) {
   // Only an order to jam or free moves the jam, and only an order to give changes the plan.
   claim @is_jammed == (order == :jam or (old @is_jammed and order != :free))
   claim if order is :give(pass) { @plan.given.last() == pass } else { @plan == old @plan }
+
+  // An order to move a file does just that, and no other order touches a queue.
+  claim every satellite: Satellite {
+    if order is :reorder(whose, id, before) and whose == satellite {
+      is_after_moving(@recorder(satellite).queue, old @recorder(satellite).queue, id, before)
+    } else {
+      @recorder(satellite).queue == old @recorder(satellite).queue
+    }
+  }
 
   match order {
     :give(pass) => @plan.give(pass)

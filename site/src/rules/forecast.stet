@@ -19,7 +19,11 @@ pub fn foresee(night: Night, orders: [TimedOrder]) -> Station {
 pub fn next_overflow(at_dawn: Station, satellite: Satellite, now: Int) -> Picture? {
   spec lost = at_dawn.recorder(satellite).lost
   claim (result is none) == every picture in lost { picture.taken_at < now }
-  claim if result is some(picture) { lost.has(picture) and picture.taken_at >= now }
+  claim if result is some(picture) {
+    picture.taken_at >= now and any at, one in lost {
+      one == picture and every earlier in lost[..at] { earlier.taken_at < now }
+    }
+  }
 
   try at_dawn.recorder(satellite).lost.first_where(picture => picture.taken_at >= now)
 }

@@ -178,6 +178,9 @@ pub fn Station.step(edit self, night: Night) {
       and night.passes[id].aim_at(tick_played) == @dish.aim()
   }
 
+  // Even to a jammed dish, a satellite sends only while it is up.
+  claim if @sender is some(id) { night.passes[id].is_up(tick_played) }
+
   // Nothing reaches the ground from any satellite but the one that the dish is serving.
   claim every satellite: Satellite {
     @dish.activity() == :serving(satellite)

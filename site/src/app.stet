@@ -20,9 +20,10 @@ import ./views/top_bar { TopBar }
 
 with Darkroom = Painter {}
 
-// Pieces are sent and requested only in the two functions whose claims say how.
+// Pieces are sent and requested, and files are moved, only in the functions whose claims say how.
 claim never uses Recorder.send except [Station.listen]
 claim never uses Recorder.request_repeat except [Station.request_repeats]
+claim never uses Recorder.reorder except [Station.obey]
 
 view Page() {
   <div class="console dark" on.keydown={commands.press(event)}>

@@ -10,6 +10,19 @@ is overhead. Get their pictures home before their recorders fill.
 The page is written in Stet and has no server. Stet's pages are experimental, and this one has been
 tried only in Chromium.
 
+## Questions for the owner
+
+- **Should more than one shift outlast its tab?** Only the one that moved last does, so closing a tab
+  loses its shift if another tab has moved since. The alternative is a list of saves to choose from.
+- **Should a save survive a change to the rules?** It is only a night's number and its orders, so it
+  would open with a different history and score, or be refused. The alternative is a version in it.
+- **Should the forecast look past 04:00?** A recorder that will be nearly full at dawn says "No
+  overflow ahead on this plan". Predicting more would take the next day's passes and pictures.
+- **Should the forecast suppose that a jam is freed?** It doesn't, so while the dish is jammed every
+  Give button says +0★.
+- **Should the clock wait while a file is open?** It runs, so that the pieces can be watched as they
+  arrive, but the dialog covers Pause and takes the keys.
+
 ## Using it
 
 The station runs by itself, and stays with whichever satellite rose first. A picture that gets home
@@ -56,14 +69,21 @@ are only tested.
 **A file is cleared only after every piece is on the ground** (recorder, pieces, station, night).
 Every cleared file has all its pieces. Sending changes one piece of one file, which counts as received
 just when the dish is serving its satellite and the signal, at that height and in that rain, is above
-the noise. Height never hurts the signal, and rain never helps it. The figures for signal and rain,
-which file is sent next, and that a whole file is cleared at once, are only tested.
+the noise. A satellite sends only while it is up. Height never hurts the signal, and rain never helps
+it. The figures for signal and rain, that two pieces are sent on each tick, and that a whole file is
+cleared at once, are only tested.
+
+**Files come down in the operator's order** (recorder, station). A file that she moves lands just
+before the one that she named, or last. The rest keep their order, as they do when a file is recorded
+or cleared. Each piece that is sent is from the first file that has one to send. Turning a drag or a
+click into an order is only tested.
 
 **Repeat requests name exactly the missing pieces** (pieces, recorder, station). Each request in the
 journal names every piece of its file that wasn't on the ground and no other, and those are the pieces
 that are marked to be sent again. Requests go up only to the satellite that is being served, when the
 contact begins and every 60 seconds after that, and then each file that has holes and nothing left to
-send gets one. A file's panel is handed its latest. Putting a request into words is only tested.
+send gets one. A file's panel is handed its latest. That no request is written twice, and putting a
+request into words, are only tested.
 
 **No picture goes astray** (station, recorder, journal). Each of the night's pictures is handed to its
 own satellite's recorder, once, on the tick that it is taken. From then on it is on board, cleared or
@@ -81,12 +101,13 @@ given, the station at 04:00 is the one that was forecast, down to its journal an
 A Give button's figure is that same forecast with one more order, so it is exact once its pass is
 within two minutes. Before then, the button supposes that the order is put off until that time. The
 plan is proved to pick the same passes meanwhile, and that the night then ends the same way is only
-tested, on generated nights and orders. So are the overflow times on the recorders' cards.
+tested, on generated nights and orders. A recorder's card is handed the first of the forecast's lost
+pictures that is still to be taken. Its time "without the dish" is only tested.
 
 **A save opens just when a shift could have made it** (watch), and it opens with the same station as
 that shift had. Its orders are in time order and inside the shift, and none names a pass that isn't
-there or another satellite's picture. The rest of the rule for orders, and writing a save as text and
-reading it back, are only tested.
+there or another satellite's picture. The rest of the rule for orders, writing a save as text and
+reading it back, and which save a tab opens, are only tested.
 
 The score is only tested too, as are the few lines in state/ that hand the watch to the forecast and
 the views, and all that the page shows. The page tests read back its figures, lists and charts. How

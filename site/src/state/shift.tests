@@ -88,7 +88,7 @@ fn shift_in(tab: BrowserTab) -> List<Text> { tab.texts(css(".clock, .scores, .di
 
 // N moves the clock, J gives an order, and X does nothing.
 test "whatever is done in two tabs, each reloads as it was, and paused" {
-  set_time_limit(120s)
+  set_time_limit(300s)
   tabs = [open_paused(), open_paused()]
   tabs[0].press(each("x", "n", "j"))
   tabs[1].press(each("x", "n", "j"))

@@ -10,19 +10,6 @@ is overhead. Get their pictures home before their recorders fill.
 The page is written in Stet and has no server. Stet's pages are experimental, and this one has been
 tried only in Chromium.
 
-## Questions for the owner
-
-- **Should more than one shift outlast its tab?** Only the one that moved last does, so closing a tab
-  loses its shift if another tab has moved since. The alternative is a list of saves to choose from.
-- **Should a save survive a change to the rules?** It is only a night's number and its orders, so it
-  would open with a different history and score, or be refused. The alternative is a version in it.
-- **Should the forecast look past 04:00?** A recorder that will be nearly full at dawn says "No
-  overflow ahead on this plan". Predicting more would take the next day's passes and pictures.
-- **Should the forecast suppose that a jam is freed?** It doesn't, so while the dish is jammed every
-  Give button says +0★.
-- **Should the clock wait while a file is open?** It runs, so that the pieces can be watched as they
-  arrive, but the dialog covers Pause and takes the keys.
-
 ## Using it
 
 The station runs by itself, and stays with whichever satellite rose first. A picture that gets home
@@ -31,25 +18,39 @@ autopilot by 04:00.
 
 - **Give a pass** to another satellite, in advance or halfway through. The button says what that
   would gain or cost. Click the timeline to plan later passes.
+- **Hand over** to a pass later: at a whole minute, or when another satellite's recorder is empty. It
+  then acts as Give would. Each choice says what it would gain or cost, and so does Cancel. A pass has
+  one waiting handover at most, which lapses if either satellite sets while it waits.
 - **Reorder downloads** by dragging a file, or with its arrow. Click a file to see its pieces.
 - **Jam the dish.** The satellite goes on sending, and the hole has to be requested afterward.
 - <kbd>P</kbd> pauses, <kbd>N</kbd> skips to the next pass, <kbd>J</kbd> jams and <kbd>?</kbd> opens
-  the guide. The clock hurries while the sky is empty, and waits while the guide is open or you are
-  being asked whether to leave the shift.
+  the guide. The clock hurries while the sky is empty, and waits while the guide or a list of handovers
+  is open, or you are being asked whether to leave the shift.
 
 The brief left these open, so they are this page's choices.
 
 - Repeat requests go up when a contact begins and once a minute after that, for each file that has
   holes and nothing left to send.
 - A full recorder loses the new picture, and keeps the old ones.
-- A night follows from its number. The forecast plays it through, rain and noise included, so it is
-  exact until the next order. It stops at 04:00, and takes a jam to last until it is freed.
+- A night follows from its number. The forecast plays it through, rain, noise and waiting handovers
+  included, so it is exact until the next order.
+- The forecast stops at 04:00, so a recorder that will be nearly full at dawn says "No overflow ahead
+  on this plan".
+- The forecast takes a jam to last until it is freed, so while the dish is jammed every Give, choice
+  and Cancel says +0★.
+- The clock runs while a file is open, so that its pieces can be watched as they arrive.
+- Handovers that are due together happen in the order planned, before any order at that time. A jam
+  doesn't delay one, and Give cancels none.
+- A handover that will lapse says when, and has no mark on its chart.
 - A reload brings back that tab's own shift, paused. A new tab picks up the shift that moved last,
   which is the only one that outlasts its tab. If the browser won't save, the top bar says so.
-- An order has to come during the shift, and give a pass that hasn't set, move a file among its own
-  recorder's, jam a free dish or free a jammed one. A save with any other order, or with its orders out
-  of time order, is refused. The page then says so and starts night 1, and keeps that save in the
-  browser's storage as `shift.unread`.
+- A save is a night's number, its time and its orders. It has no version, because a change to the page
+  must leave an old save's history as it was.
+- An order has to come during the shift, and give a pass that hasn't set, plan a handover that its
+  pass's list offers, cancel one that is waiting, move a file among its own recorder's, jam a free dish
+  or free a jammed one. A save with any other order, or with its orders out of time order, is refused.
+  The page then says so and starts night 1, and keeps that save in the browser's storage as
+  `shift.unread`.
 
 ## The rules, and what is proved
 

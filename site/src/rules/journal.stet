@@ -1,5 +1,6 @@
 // The station's record of the night. The gallery, the log, the alarms and the timeline read it.
 import ./fleet { Picture, Satellite }
+import ./handovers { Handover, Outcome }
 import ./recorder { Recorder, Request }
 import ./station { Order }
 
@@ -9,6 +10,7 @@ pub type Event =
   | requested(Request)
   | cleared(Picture)
   | ordered(Order)
+  | settled(Handover, Outcome)
 
 pub data Entry { tick: Int, event: Event }
 

@@ -1,6 +1,7 @@
 // The station's journal, in words.
 import fields
 import ./fleet { Picture }
+import ./handovers { Cue }
 import ./journal { Entry, Event }
 import ./night { Night }
 import ./pieces { describe_runs }
@@ -28,6 +29,11 @@ fn describe(event: Event, tonight: Night) -> (Text, Text, Text) {
     :requested(request) => about(request.picture, "Repeat", describe_runs(request.runs))
     :cleared(picture) => about(picture, "Cleared", "all {picture.size()} pieces")
     :ordered(order) => describe_order(order, tonight)
+    :settled(planned, outcome) => {
+      verb = if outcome == :happens { "Happened" } else { "Lapsed" }
+      source = tonight.passes[planned.pass].satellite.title
+      (source, "Handover", "{verb}: hand over {describe_cue(planned.cue, tonight)}")
+    }
   }
 }
 
@@ -46,5 +52,20 @@ fn describe_order(order: Order, tonight: Night) -> (Text, Text, Text) {
     :reorder(_, id, none) => about(tonight.pictures[id], "Order", "last")
     :jam => ("Dish", "Order", "Jammed")
     :free => ("Dish", "Order", "Freed")
+    :hand_over(planned) => {
+      source = tonight.passes[planned.pass].satellite.title
+      (source, "Order", "Planned: hand over {describe_cue(planned.cue, tonight)}")
+    }
+    :cancel(id) => {
+      pass = tonight.passes[id]
+      (pass.satellite.title, "Order", "Canceled: hand over to its {ticks.clock(pass.rises)} pass")
+    }
+  }
+}
+
+pub fn describe_cue(cue: Cue, tonight: Night) -> Text {
+  match cue {
+    :at(tick) => "at {ticks.clock(tick)}"
+    :when_empty(id) => "when {tonight.passes[id].satellite.title} is empty"
   }
 }

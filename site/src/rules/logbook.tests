@@ -1,3 +1,4 @@
+import ./handovers { Handover }
 import ./samples { picture }
 
 fn words(event: Event) -> Text {
@@ -17,3 +18,13 @@ expect words(:ordered(:reorder(:petrel, 2, 1)))
 
 expect words(:ordered(:reorder(:petrel, 0, none))) == "Petrel | Order | Amber Shoals: last"
 expect words(:ordered(:free)) == "Dish | Order | Freed"
+
+const at_nine = Handover { pass: 1, cue: :at(108) }
+const after_petrel = Handover { pass: 1, cue: :when_empty(0) }
+
+expect words(:ordered(:hand_over(at_nine))) == "Floe | Order | Planned: hand over at 22:09"
+expect words(:ordered(:cancel(1))) == "Floe | Order | Canceled: hand over to its 22:07 pass"
+expect words(:settled(at_nine, :happens)) == "Floe | Handover | Happened: hand over at 22:09"
+
+expect words(:settled(after_petrel, :lapses))
+  == "Floe | Handover | Lapsed: hand over when Petrel is empty"

@@ -1,6 +1,7 @@
 // The whole station, moved on one tick at a time.
 import ./dish { Dish, Target }
 import ./fleet { Picture, Satellite }
+import ./handovers { Handover }
 import ./history { are_in_order, played }
 import ./journal { Entry, agrees_with, is_on_time, is_request_for, of }
 import ./night { Night }
@@ -13,12 +14,21 @@ import ./ticks
 
 part station_terms
 
-pub type Order = give(pass: Int) | reorder(satellite: Satellite, id: Int, before: Int?) | jam | free
+pub type Order =
+  | give(pass: Int)
+  | reorder(satellite: Satellite, id: Int, before: Int?)
+  | jam
+  | free
+  | hand_over(Handover)
+  | cancel(pass: Int)
+
 pub data TimedOrder { tick: Int, order: Order }
 
 pub type Station {
   pub readonly dish: Dish = Dish(),
   pub readonly plan: Plan = Plan(),
+  // These are in the order that they were planned.
+  pub readonly waiting: List<Handover> = [],
   pub readonly is_jammed: Bool = false,
   pub readonly recorders: List<Recorder>,
   pub readonly journal: List<Entry> = [],
@@ -137,6 +147,11 @@ pub fn Station.obey(edit self, order: Order) {
     :reorder(satellite, id, before) => @recorders[Int(satellite)].reorder(id, before)
     :jam => @is_jammed = true
     :free => @is_jammed = false
+    :hand_over(planned) => {
+      @waiting.retain(other => other.pass != planned.pass)
+      @waiting.push(planned)
+    }
+    :cancel(pass) => @waiting.retain(other => other.pass != pass)
   }
 
   @journal.push(Entry { tick: @now(), event: :ordered(order) })
@@ -154,7 +169,28 @@ fn Station.run_until(edit self, night: Night, tick: Int) {
   while @now() < tick { @step(night) }
 }
 
+// Handovers are settled as the clock reaches their moment, and so before any order at that time.
 pub fn Station.step(edit self, night: Night) {
+  @play_tick(night)
+  @settle_handovers(night)
+}
+
+fn Station.settle_handovers(edit self, night: Night) {
+  var still_waiting = List<Handover>()
+  for planned in @waiting {
+    outcome = planned.outcome(night.passes, @recorders, @now()) else {
+      still_waiting.push(planned)
+      continue
+    }
+
+    if outcome == :happens { @plan.give(planned.pass) }
+    @journal.push(Entry { tick: @now(), event: :settled(planned, outcome) })
+  }
+
+  @waiting = still_waiting
+}
+
+fn Station.play_tick(edit self, night: Night) {
   spec tick_played = old @now()
   claim @dish.is_one_tick_after(old @dish)
   claim @is_jammed == old @is_jammed and @plan == old @plan

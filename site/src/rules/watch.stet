@@ -1,6 +1,7 @@
 // The operator's watch: a night, the orders that she has given, and the station that they led to.
 import ./aim { Aim }
 import ./forecast { foresee }
+import ./handovers
 import ./history { are_in_order, played }
 import ./night { Night, dawn, handover, last_night }
 import ./progress { Progress }
@@ -38,7 +39,11 @@ spec fn was_allowed(night: Night, orders: [TimedOrder], at: Int) -> Bool {
 // something which isn't there.
 spec fn makes_sense(timed: TimedOrder, night: Night) -> Bool {
   handover <= timed.tick < dawn and match timed.order {
-    :give(id) => 0 <= id < night.passes.size
+    :give(id) | :cancel(id) => 0 <= id < night.passes.size
+    :hand_over(planned) => night.passes.get(planned.pass) is some(pass) and match planned.cue {
+      :at(tick) => tick > timed.tick and pass.is_up(tick)
+      :when_empty(id) => 0 <= id < night.passes.size and id != planned.pass
+    }
     :reorder(satellite, id, before) => night.pictures.get(id)?.satellite == satellite
       and night.pictures.get(before else id)?.satellite == satellite
     :jam | :free => true
@@ -54,6 +59,8 @@ fn is_allowed(order: Order, night: Night, station: Station) -> Bool {
       and station.recorder(satellite).file(before else id) is not none
     :jam => not station.is_jammed
     :free => station.is_jammed
+    :hand_over(planned) => handovers.choices(night.passes, planned.pass, station.now()).has(planned)
+    :cancel(id) => station.waiting.any(planned => planned.pass == id)
   }
 }
 

@@ -1,4 +1,5 @@
 import json
+import ./handovers { Cue, Handover }
 import ./plan
 import ./whims { Whims, worked }
 
@@ -85,4 +86,43 @@ test "a save is refused if the operator couldn't have given one of its orders" {
     ),
   ])
   expect not opens([(60, :jam), (70, :jam)])
+}
+
+// Floe's first pass is number 1, and is up from tick 89 to 226.
+fn to_floe(cue: Cue) -> Order { :hand_over(Handover { pass: 1, cue }) }
+
+test "a save opens with handovers that were planned, replaced and canceled" {
+  expect opens([(107, to_floe(:at(108))), (108, to_floe(:at(216))), (215, :cancel(1))])
+  expect opens([(156, to_floe(:when_empty(0))), (224, to_floe(:when_empty(2)))])
+}
+
+test "a save is refused if a handover wasn't in its pass's list" {
+  expect not opens([
+    each(
+      (60, to_floe(:at(84))),
+      (60, to_floe(:at(228))),
+      (60, to_floe(:at(109))),
+      (108, to_floe(:at(108))),
+      (109, to_floe(:at(108))),
+      (60, to_floe(:at(Int.max_value()))),
+      (60, to_floe(:when_empty(1))),
+      (60, to_floe(:when_empty(3))),
+      (60, to_floe(:when_empty(-1))),
+      (60, to_floe(:when_empty(20))),
+      (157, to_floe(:when_empty(0))),
+      (60, Order.hand_over(Handover { pass: 0, cue: :when_empty(2) })),
+      (60, Order.hand_over(Handover { pass: 20, cue: :at(108) })),
+      (60, Order.hand_over(Handover { pass: -1, cue: :at(108) })),
+    ),
+  ])
+}
+
+test "a save is refused if it cancels a handover that isn't waiting" {
+  expect not opens([(60, :cancel(each(-1, 1, 20)))])
+  expect not opens([(60, to_floe(:at(108))), each((108, Order.cancel(1)), (70, Order.cancel(0)))])
+  expect not opens([(60, to_floe(:at(108))), (70, :cancel(1)), (70, :cancel(1))])
+
+  // This one lapses when Floe sets.
+  expect opens([(60, to_floe(:when_empty(2))), (225, :cancel(1))])
+  expect not opens([(60, to_floe(:when_empty(2))), (226, :cancel(1))])
 }

@@ -2,6 +2,7 @@
 // station's own rules, so it can't disagree with what really happens.
 import ./dish { Stint }
 import ./fleet { Picture, Satellite }
+import ./handovers { Ending }
 import ./history { are_in_order, played }
 import ./night { Night, dawn }
 import ./orbit { Pass }
@@ -26,6 +27,15 @@ pub fn next_overflow(at_dawn: Station, satellite: Satellite, now: Int) -> Pictur
   }
 
   try at_dawn.recorder(satellite).lost.first_where(picture => picture.taken_at >= now)
+}
+
+// Returns what will become of each handover that is still waiting, with the soonest first.
+pub fn endings_ahead(at_dawn: Station, now: Int) -> List<Ending> {
+  at_dawn.journal.filter_map(entry => match entry.event {
+    :settled(handover, outcome) if entry.tick > now =>
+      some(Ending { tick: entry.tick, handover, outcome })
+    else => none
+  })
 }
 
 // Returns the tick at which the recorder would overflow if the dish never served it again.

@@ -8,6 +8,12 @@ pub type Cue = at(tick: Int) | when_empty(pass: Int)
 pub data Handover { key pass: Int, cue: Cue }
 pub type Outcome = happens | lapses
 
+// When a handover stops waiting, and why.
+pub data Ending { tick: Int, handover: Handover, outcome: Outcome }
+
+// Returns the last tick on which an order still comes before this.
+pub fn Ending.last_chance(self) -> Int { @tick - 1 }
+
 // Returns the handovers to this pass that the operator can choose from, in the order of her list.
 pub fn choices(passes: [Pass], id: Int, now: Int) -> List<Handover> {
   pass = passes.get(id) else return []

@@ -1,9 +1,10 @@
 import ./fleet { Satellite }
 import ./night { Night, dawn }
 import ./samples { lasting }
-import ./station { Order }
+import ./station { Order, Station, TimedOrder }
 import ./tally { Tally }
 import ./watch { Watch }
+import ./whims { Whims, worked }
 
 fn cues(id: Int, now: Int) -> List<Cue> {
   passes = [lasting(0, 24, 48), lasting(1, 40, 70), lasting(2, 48, 61)]
@@ -105,4 +106,57 @@ test "a handover outranks an earlier Give, but not one at its own moment" {
   expect score(night_with([planned, (at(8, second: 55), :give(ember))])) == 52
   watch = night_with([planned, (at(9), :give(ember))])
   expect served(watch, :ember)[0].0 == at(15, second: 5) and score(watch) == 53
+}
+
+// This operator has no handovers. She keeps notes instead, watches the clock, and presses Give.
+// Returns her station at dawn, and what became of each note.
+fn by_hand(night: Night, orders: [TimedOrder]) -> (Station, List<(Int, Int, Outcome)>) {
+  var station = Station(), notes = List<Handover>(), done = List<(Int, Int, Outcome)>()
+  for now in 0..dawn {
+    for note in copy notes {
+      own = night.passes[note.pass]
+      (is_due, is_too_late) = match note.cue {
+        :at(tick) => (tick == now, false)
+        :when_empty(id) => {
+          other = night.passes[id]
+          recorder = station.recorder(other.satellite)
+          is_empty = recorder.taken.size == recorder.cleared.size + recorder.lost.size
+          are_up = own.aim_at(now) is not none and other.aim_at(now) is not none
+          (are_up and is_empty, now == own.sets() or now == other.sets())
+        }
+      }
+
+      if is_due { station.obey(:give(note.pass)) }
+      if is_due or is_too_late {
+        done.push((now, note.pass, if is_due { :happens } else { :lapses }))
+        notes.retain(other => other != note)
+      }
+    }
+
+    for timed in orders {
+      if timed.tick != now { continue }
+      match timed.order {
+        :hand_over(note) => notes = notes.filter(other => other.pass != note.pass) + [note]
+        :cancel(pass) => notes.retain(other => other.pass != pass)
+        else => station.obey(timed.order)
+      }
+    }
+
+    station.step(night)
+  }
+
+  (station, done)
+}
+
+test "a night with handovers ends as if Give had been pressed at their moments" (
+  number: u32,
+  whims: Whims,
+  is_hurried: Bool,
+) {
+  set_time_limit(120s)
+  var watch = worked(number, whims, is_hurried: is_hurried)
+  watch.advance_to(dawn)
+  (station, done) = by_hand(watch.night, watch.orders)
+  expect watch.station.dish == station.dish and watch.station.recorders == station.recorders
+  expect settled(watch) == done and watch.station.waiting.is_empty()
 }

@@ -1,4 +1,5 @@
 // Which pass gets the dish when several are up.
+import ./handovers { Ending }
 import ./orbit { Pass }
 import ./ticks
 
@@ -39,11 +40,17 @@ pub fn Plan.goal(self, passes: [Pass], tick: Int) -> Int? {
   @holder(passes, next.rises)
 }
 
-// Returns the first tick on which it could make a difference that this pass was given now.
-pub fn takes_effect(pass: Pass, now: Int) -> Int {
+// Returns a tick until which giving this pass could be put off, and still do just what it would
+// now. That is never past a handover, since whichever comes later outranks the other.
+pub fn Plan.takes_effect(self, passes: [Pass], pass: Pass, now: Int, ahead: [Ending]) -> Int {
   claim result >= now
 
-  max(now, pass.rises - lead_ticks)
+  is_near_at = max(now, pass.rises - lead_ticks)
+  next = ahead.first_where(ending => ending.outcome == :happens) else return is_near_at
+  latest = max(now, next.last_chance())
+
+  // A pass that already has priority gains nothing from the order before then.
+  if @is_contested(passes, pass, now, []) { min(is_near_at, latest) } else { latest }
 }
 
 spec fn Plan.after_giving(self, id: Int) -> Plan {
@@ -57,19 +64,31 @@ pub proof fn giving_changes_nothing_sooner(
   passes: [Pass],
   id: Int,
   now: Int,
+  ahead: [Ending],
   tick: Int,
 ) {
-  require 0 <= id < passes.size and now <= tick
-  claim if takes_effect(passes[id], now) returns first and tick < first {
+  require 0 <= id < passes.size and passes[id].id == id and now <= tick
+  claim if plan.takes_effect(passes, passes[id], now, ahead) returns first and tick < first {
     plan.after_giving(id).goal(passes, tick) == plan.goal(passes, tick)
   }
 }
 
-// Returns whether another satellite holds any of what is left of this pass.
-pub fn Plan.is_contested(self, passes: [Pass], pass: Pass, now: Int) -> Bool {
+// Returns whether another satellite holds any of what is left of this pass, once the handovers that
+// are ahead have happened.
+pub fn Plan.is_contested(self, passes: [Pass], pass: Pass, now: Int, ahead: [Ending]) -> Bool {
   for tick in max(now, pass.rises)..pass.sets() {
-    if @holder(passes, tick) != pass.id { return true }
+    holder = if ahead.last_where(ending => is_in_force(ending, passes, tick)) is some(ending) {
+      some(ending.handover.pass)
+    } else {
+      @holder(passes, tick)
+    }
+
+    if holder != pass.id { return true }
   }
 
   false
+}
+
+fn is_in_force(ending: Ending, passes: [Pass], tick: Int) -> Bool {
+  ending.outcome == :happens and ending.tick <= tick and is_up(passes, ending.handover.pass, tick)
 }

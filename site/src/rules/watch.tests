@@ -1,6 +1,7 @@
 import json
-import ./handovers { Cue, Handover }
-import ./plan
+import ./handovers { Cue, Ending, Handover }
+import ./orbit { Pass }
+import ./forecast
 import ./whims { Whims, worked }
 
 test "any night ends as it was forecast after the last order" (number: u32, whims: Whims) {
@@ -19,12 +20,71 @@ test "giving any pass does what its button says" (number: u32, whims: Whims, pic
   if watch.station.is_jammed { _ = watch.order(:free) }
   ahead = watch.night.passes.filter(pass => watch.now() < pass.sets())
   if ahead.is_empty() { return }
-  pass = ahead[pick % ahead.size]
-  order = TimedOrder { tick: plan.takes_effect(pass, watch.now()), order: :give(pass.id) }
-  promised = foresee(watch.night, watch.orders + [order])
-  expect watch.order(:give(pass.id))
+  expect_give_as_promised(watch, ahead[pick % ahead.size])
+}
+
+fn endings_ahead(watch: Watch) -> List<Ending> {
+  forecast.endings_ahead(foresee(watch.night, watch.orders), watch.now())
+}
+
+// A button's figure is forecast with its order put off until `tick`.
+fn expect_as_promised(take watch: Watch, order: Order, tick: Int) {
+  promised = foresee(watch.night, watch.orders + [TimedOrder { tick, order }])
+  expect watch.order(order)
   watch.advance_to(dawn)
   expect watch.station.recorders == promised.recorders and watch.station.dish == promised.dish
+}
+
+fn expect_give_as_promised(watch: Watch, pass: Pass) {
+  tick =
+    watch.station.plan.takes_effect(watch.night.passes, pass, watch.now(), endings_ahead(watch))
+  expect_as_promised(watch, :give(pass.id), tick)
+}
+
+test "a Give that a handover will outrank does what its button says" {
+  var watch = Watch(1)
+  expect watch.order(to_floe(each(Cue.at(108), Cue.when_empty(0))))
+  watch.advance_to(each(handover, 107, 108, 129))
+  expect_give_as_promised(watch, watch.night.passes[each(0, 1, 2)])
+}
+
+test "among crowded handovers, each Give and Cancel does what it says" (number: u32, whims: Whims) {
+  set_time_limit(120s)
+  var watch = worked(number, whims, is_hurried: true)
+  if watch.station.is_jammed { _ = watch.order(:free) }
+  for pass in watch.night.passes[..5] {
+    if watch.now() < pass.sets() { expect_give_as_promised(watch, pass) }
+  }
+
+  for ending in endings_ahead(watch) {
+    expect_as_promised(watch, :cancel(ending.handover.pass), ending.last_chance())
+  }
+}
+
+test "each row is right about its handover, and about having priority" (number: u32, whims: Whims) {
+  set_time_limit(120s)
+  var watch = worked(number, whims, is_hurried: true)
+  ahead = endings_ahead(watch)
+  passes = copy watch.night.passes
+  said = passes.map(pass => watch.station.plan.is_contested(passes, pass, watch.now(), ahead))
+  expect ahead.map(ending => ending.handover).sorted_by(planned => planned.pass)
+    == watch.station.waiting.sorted_by(planned => planned.pass)
+
+  var was_passed_over = List.filled(passes.size, false)
+  for tick in watch.now()..dawn {
+    for ending in ahead {
+      expect watch.station.waiting.has(ending.handover) == (tick < ending.tick)
+    }
+
+    holder = watch.station.plan.holder(passes, tick)
+    for pass in passes {
+      if pass.is_up(tick) and holder != pass.id { was_passed_over[pass.id] = true }
+    }
+
+    watch.advance_to(tick + 1)
+  }
+
+  expect said == was_passed_over
 }
 
 test "the dish glides from where it pointed one tick ago" {

@@ -1,13 +1,14 @@
 // Shifts that are worked at random, for generated tests.
 import ./fleet { Satellite }
+import ./handovers
 import ./station { Order }
 import ./watch { Watch }
 
 // What an operator might do next. The numbers pick among whatever is on the page at the time.
-pub type Whim = give(u8) | move(Satellite, u8, u8) | jam_or_free
+pub type Whim = give(u8) | move(Satellite, u8, u8) | jam_or_free | hand_over(u8, u8) | cancel(u8)
 pub type Whims = List<(u8, Whim)> where it.size <= 12
 
-fn order_for(whim: Whim, watch: Watch) -> Order? {
+pub fn order_for(whim: Whim, watch: Watch) -> Order? {
   match whim {
     :give(pick) => {
       ahead = watch.night.passes.filter(pass => watch.now() < pass.sets())
@@ -18,13 +19,25 @@ fn order_for(whim: Whim, watch: Watch) -> Order? {
       Order.reorder(satellite, try ids.get(from % 3), ids.get(to % 4).map(id => Int(id)))
     }
     :jam_or_free => if watch.station.is_jammed { Order.free } else { Order.jam }
+    :hand_over(pick, place) => {
+      ahead = watch.night.passes.filter(pass => watch.now() < pass.sets())
+      listed = handovers.choices(watch.night.passes, (try ahead.get(pick % 3)).id, watch.now())
+      if listed.is_empty() { return none }
+
+      // The few choices that wait on a recorder come last, and are picked more than their share.
+      from_the_end = if place % 2 == 0 { place / 2 % 2 } else { place / 2 }
+      Order.hand_over(listed.reversed()[from_the_end % listed.size])
+    }
+    :cancel(pick) => Order.cancel((try watch.station.waiting.get(pick % 2)).pass)
   }
 }
 
-pub fn worked(number: u32, whims: Whims) -> Watch {
+// The pauses are usually minutes long. In a hurry they are seconds, so that the orders crowd
+// together.
+pub fn worked(number: u32, whims: Whims, is_hurried: Bool = false) -> Watch {
   var watch = Watch(1 + number % 1000)
   for (pause, whim) in whims {
-    watch.advance_to(watch.now() + 2 * Int(pause))
+    watch.advance_to(watch.now() + if is_hurried { Int(pause % 24) } else { 2 * Int(pause) })
     if order_for(whim, watch) is some(order) { expect watch.order(order) == not watch.is_over() }
   }
 

@@ -40,6 +40,7 @@ pub live last_tick = @now - 1
 pub live is_over = @watch.is_over()
 pub live activity = @station.dish.activity()
 pub live at_dawn = forecast.foresee(@tonight, @orders)
+pub live endings_ahead = forecast.endings_ahead(@at_dawn, @now)
 pub live so_far = Tally.of(@station.recorders)
 pub live expected = Tally.of(@at_dawn.recorders)
 pub live on_autopilot = Tally.of(forecast.foresee(@tonight, []).recorders)

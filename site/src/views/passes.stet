@@ -3,7 +3,6 @@ import icons { Icon }
 import ../rules/aim { degree }
 import ../rules/forecast
 import ../rules/orbit { Group, Pass }
-import ../rules/plan
 import ../rules/station { TimedOrder }
 import ../rules/ticks
 import ../state/browsing
@@ -52,7 +51,8 @@ view Pager() {
 
 view PassRow(pass: Pass, group: Group) {
   live served = forecast.contacts(shift.at_dawn, pass).sum(stint => stint.until - stint.from)
-  live is_contested = shift.station.plan.is_contested(shift.tonight.passes, pass, shift.now)
+  live is_contested =
+    shift.station.plan.is_contested(shift.tonight.passes, pass, shift.now, shift.endings_ahead)
 
   <div class="pass of-{pass.satellite.name}">
     <p>
@@ -74,7 +74,8 @@ view PassRow(pass: Pass, group: Group) {
 
 view GiveButton(pass: Pass) {
   // The order does nothing until its pass is near, so there is no need to forecast on every tick.
-  live takes_effect = plan.takes_effect(pass, shift.now)
+  live takes_effect =
+    shift.station.plan.takes_effect(shift.tonight.passes, pass, shift.now, shift.endings_ahead)
   live outcome = shift.what_if(TimedOrder { tick: @takes_effect, order: :give(pass.id) })
   live gain = @outcome.score - shift.expected.score
 

@@ -4,6 +4,7 @@ import ./drawing/darkroom { Darkroom, Painter }
 import ./rules/recorder { Recorder }
 import ./rules/station { Station }
 import ./views/downlink { Downlink }
+import ./state/choosing
 import ./state/commands
 import ./state/shift
 import ./views/alarms { Alarms }
@@ -12,6 +13,7 @@ import ./views/dawn_report { DawnReport }
 import ./views/dish_panel { DishPanel }
 import ./views/file_dialog { FileDialog }
 import ./views/gallery { Gallery }
+import ./views/handover_list { HandoverList }
 import ./views/passes { Passes }
 import ./views/recorders { Recorders }
 import ./views/station_log { StationLog }
@@ -37,6 +39,7 @@ view Page() {
       <div class="records"><Gallery/><StationLog/></div>
     </main>
     <FileDialog/>
+    if choosing.pass_id is some(id) { <HandoverList pass={shift.tonight.passes[id]}/> }
     if shift.is_over { <DawnReport/> }
     if commands.shows_help { <Help/> }
     <ConfirmDialog/>

@@ -1,6 +1,6 @@
 // Steps that the page tests share.
 import browser
-import test_tabs { BrowserTab, open_blank_tab, open_tab, role, wait }
+import test_tabs { BrowserTab, css, open_blank_tab, open_tab, role, wait }
 import ./drawing/darkroom { Darkroom }
 import ./rules/fleet { Satellite }
 
@@ -23,6 +23,11 @@ pub fn open_saved(text: Str) -> BrowserTab {
 
 pub fn skip_passes(tab: BrowserTab, count: Int) {
   for _ in 0..count { tab.click(role(:button, "Skip to the next pass")) }
+}
+
+pub fn hand_over(tab: BrowserTab, satellite: Str, choice: Str) {
+  tab.click("Hand over to {satellite}")
+  tab.click(css(".cue", text: choice))
 }
 
 pub fn time_on(tab: BrowserTab) -> Text { tab.texts(role(:timer)).join("") }

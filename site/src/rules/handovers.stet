@@ -32,6 +32,12 @@ pub fn choices(passes: [Pass], id: Int, now: Int) -> List<Handover> {
   found
 }
 
+// Returns the place of the choice that gains most, if any gains. The first wins a tie.
+pub fn best(gains: [Int]) -> Size? {
+  most = try gains.max()
+  if most > 0 { gains.find(most) } else { none }
+}
+
 // Returns what becomes of a waiting handover when the clock reaches `now`, or none if it waits on.
 pub fn Handover.outcome(self, passes: [Pass], recorders: [Recorder], now: Int) -> Outcome? {
   match @cue {

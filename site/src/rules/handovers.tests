@@ -18,6 +18,8 @@ expect cues(0, 46) == [:when_empty(1)] and cues(0, 47) == []
 expect cues(1, 0) == [:at(48), :at(60), :when_empty(0), :when_empty(2)]
 expect cues(2, 59) == [:at(60), :when_empty(1)] and cues(2, 60) == []
 
+expect best([-2, 4, 6, 6]) == 2 and best([0, -1]) is none and best([]) is none
+
 // These are the ids of night 1's first passes.
 const petrel = 0
 const floe = 1

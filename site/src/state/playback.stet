@@ -1,6 +1,7 @@
 // How fast the night goes by.
 import ../rules/night { dawn }
 import ../rules/ticks
+import ./choosing
 import ./commands
 import ./shift
 
@@ -30,7 +31,7 @@ pub fn skip_to_next_pass() {
 }
 
 task keep_time {
-  run while @is_running and not commands.shows_help
+  run while @is_running and not commands.shows_help and choosing.pass_id is none
 
   var last_frame = await Window.next_frame()
   loop {

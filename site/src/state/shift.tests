@@ -7,7 +7,7 @@ with test_tabs, Darkroom = NoPaint {}
 test "a reload brings back the same shift, paused" {
   set_time_limit(120s)
   tab = open_paused()
-  tab.click(css(".pass.of-ember button"))
+  tab.click(css(".pass.of-ember .give"))
   tab.click("Send Windward Cays first")
   play_for(tab, 1s)
   tab.click("Jam the dish")

@@ -3,8 +3,10 @@ h2 small { font-weight: 400; }
 small { font-size: 0.78rem; color: var(--muted-foreground); }
 .pager { display: flex; margin-block: -0.25rem; }
 
-.pass { flex: 1; display: grid; grid-template: auto minmax(2.6rem, 1fr) / 1fr auto; align-items: center; gap: 0.25rem 0.5rem; }
-.pass p { display: grid; margin: 0; line-height: 1.25; }
+.pass { flex: 1; display: grid; grid-template: auto auto minmax(2.6rem, 1fr) / auto 1fr; align-items: center; gap: 0.15rem 0.5rem; }
+.pass > p { display: contents; line-height: 1.25; }
+.pass > p small { grid-column: 1 / -1; }
+.orders { grid-area: 1 / 2; display: flex; flex-wrap: wrap; justify-content: end; align-items: center; gap: 0.25rem 0.4rem; }
 .pass > svg { grid-column: 1 / -1; width: 100%; height: 100%; contain: size; border-radius: 0.3rem; background: var(--background); }
 
 .heard, .now { vector-effect: non-scaling-stroke; }

@@ -2,11 +2,14 @@
 import icons { Icon }
 import ../rules/aim { degree }
 import ../rules/forecast
+import ../rules/handovers
 import ../rules/orbit { Group, Pass }
 import ../rules/station { TimedOrder }
 import ../rules/ticks
 import ../state/browsing
+import ../state/choosing
 import ../state/shift
+import ./gain { Gain }
 
 pub view Passes() {
   live group = browsing.groups[browsing.shown]
@@ -53,6 +56,7 @@ view PassRow(pass: Pass, group: Group) {
   live served = forecast.contacts(shift.at_dawn, pass).sum(stint => stint.until - stint.from)
   live is_contested =
     shift.station.plan.is_contested(shift.tonight.passes, pass, shift.now, shift.endings_ahead)
+  live has_choices = not handovers.choices(shift.tonight.passes, pass.id, shift.now).is_empty()
 
   <div class="pass of-{pass.satellite.name}">
     <p>
@@ -61,13 +65,25 @@ view PassRow(pass: Pass, group: Group) {
         "{pass.peak() / degree}° high, gets {if @served == 0 { "no time" } else { ticks.length(@served) }}"
       </small>
     </p>
-    if @is_contested {
-      <GiveButton pass={pass}/>
-    } else {
-      <small class="standing">
-        if shift.now >= pass.sets() { "Has set" } else { "Has priority" }
-      </small>
-    }
+    <div class="orders">
+      if @is_contested {
+        <GiveButton pass={pass}/>
+      } else {
+        <small class="standing">
+          if shift.now >= pass.sets() { "Has set" } else { "Has priority" }
+        </small>
+      }
+      if @has_choices {
+        <button
+          class="small"
+          aria-label="Hand over to {pass.satellite.title}"
+          aria-haspopup="dialog"
+          on.click={choosing.open(pass.id)}
+        >
+          "Hand over"
+        </button>
+      }
+    </div>
     <SignalChart pass={pass} group={group}/>
   </div>
 }
@@ -77,17 +93,14 @@ view GiveButton(pass: Pass) {
   live takes_effect =
     shift.station.plan.takes_effect(shift.tonight.passes, pass, shift.now, shift.endings_ahead)
   live outcome = shift.what_if(TimedOrder { tick: @takes_effect, order: :give(pass.id) })
-  live gain = @outcome.score - shift.expected.score
 
   <button
-    class="small"
+    class="small give"
     data-tip="Pictures lost by dawn: {@outcome.lost} if you do, {shift.expected.lost} if you don't"
     on.click={shift.order(:give(pass.id))}
   >
     "Give to {pass.satellite.title} "
-    <b class.success={@gain > 0} class.danger={@gain < 0}>
-      if @gain < 0 { "−{-@gain}★" } else { "+{@gain}★" }
-    </b>
+    <Gain stars={@outcome.score - shift.expected.score}/>
   </button>
 }
 

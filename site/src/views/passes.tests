@@ -23,13 +23,13 @@ test "the charts show who has the dish, with a turn between them" {
 
 test "giving a pass away changes the forecast by what its button says, and can be taken back" {
   tab = open_paused()
-  gain = stars_in(tab, ".pass.of-floe button b")
-  tab.click(css(".pass.of-floe button"))
+  gain = stars_in(tab, ".pass.of-floe .give b")
+  tab.click(css(".pass.of-floe .give"))
   expect gain != 0 and forecast_on(tab) == 48 + gain
   expect tab.texts(css(".pass.of-petrel p small")) == ["56° high, gets 5 min 40 s"]
   expect tab.texts(css(".pass.of-floe .standing")) == ["Has priority"]
-  expect stars_in(tab, ".pass.of-petrel button b") == -gain
-  tab.click(css(".pass.of-petrel button"))
+  expect stars_in(tab, ".pass.of-petrel .give b") == -gain
+  tab.click(css(".pass.of-petrel .give"))
   expect forecast_on(tab) == 48
 }
 
@@ -37,8 +37,8 @@ test "a pass can be given away halfway through, and the night ends as that was f
   set_time_limit(120s)
   tab = open_paused()
   play_for(tab, 8s)
-  gain = stars_in(tab, ".pass.of-floe button b")
-  tab.click(css(".pass.of-floe button"))
+  gain = stars_in(tab, ".pass.of-floe .give b")
+  tab.click(css(".pass.of-floe .give"))
   play_for(tab, 500ms)
   expect tab.is_visible("Turning to Floe")
   skip_passes(tab, 19)
@@ -64,8 +64,8 @@ test "after looking ahead, the panel follows the clock again once that has caugh
 
 test "a button's tip says how many pictures will be lost after it is pressed" {
   tab = open_paused()
-  tip = tab.attribute(css(".pass.of-ember button"), "data-tip")
-  tab.click(css(".pass.of-ember button"))
+  tip = tab.attribute(css(".pass.of-ember .give"), "data-tip")
+  tab.click(css(".pass.of-ember .give"))
   lost = tab.count(css(".overflow"))
   expect lost != 7 and tip == "Pictures lost by dawn: {lost} if you do, 7 if you don't"
 }
@@ -75,8 +75,8 @@ test "on another night, after other orders, a pass given far ahead scores what i
   orders = `[{"tick":50,"order":{"give":1}},{"tick":90,"order":"jam"},{"tick":130,"order":"free"}]`
   tab = open_saved("\{\"night_number\":7,\"now\":140,\"orders\":{orders}}")
   for _ in 0..2 { tab.click("Later passes") }
-  (before, gain) = (forecast_on(tab), stars_in(tab, ".pass:last-of-type button b"))
-  tab.click(css(".pass:last-of-type button"))
+  (before, gain) = (forecast_on(tab), stars_in(tab, ".pass:last-of-type .give b"))
+  tab.click(css(".pass:last-of-type .give"))
   expect tab.is_visible("Night 7") and gain != 0 and forecast_on(tab) == before + gain
   while not tab.is_disabled("Skip to the next pass") { skip_passes(tab, 1) }
   expect stars_in(tab, ".final-score") == before + gain

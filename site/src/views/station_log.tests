@@ -8,7 +8,7 @@ test "the log lists requests and orders, with the newest first" {
   set_time_limit(120s)
   tab = open_paused()
   play_for(tab, 2s)
-  tab.click(css(".pass.of-ember button"))
+  tab.click(css(".pass.of-ember .give"))
   tab.click("Jam the dish")
   expect tab.texts(css(".log td"))[..12].chunks(4).map(cells => cells.join(" | ")) == [
     "22:05 | Dish | Order | Jammed",

@@ -20,7 +20,7 @@ test "the timeline marks every overflow that is coming" {
 test "the keyboard can find out when a later overflow comes, and what it loses" {
   set_time_limit(120s)
   tab = open_paused()
-  tab.focus(css(".pass.of-ember button"))
+  tab.focus("Hand over to Ember")
   for _ in 0..3 { tab.press("tab") }
   wait(1s)
   expect tab.texts(role(:tooltip)) == ["01:38: no room for Cyclone Cleo"]

@@ -1,0 +1,7 @@
+// The stars that pressing a button would add to the forecast, or take from it.
+
+pub view Gain(stars: Int) {
+  <b class.success={stars > 0} class.danger={stars < 0}>
+    if stars < 0 { "−{-stars}★" } else { "+{stars}★" }
+  </b>
+}

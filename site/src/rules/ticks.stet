@@ -15,6 +15,8 @@ pub fn clock(tick: Int) -> Text {
 
 pub fn seconds(tick: Int) -> Text { (tick % per_minute * tick_seconds).zero_pad(2) }
 
+pub fn to_the_second(tick: Int) -> Text { "{clock(tick)}:{seconds(tick)}" }
+
 // Returns a length of time, as in "2 min 30 s".
 pub fn length(count: Int) -> Text {
   (minutes, rest) = (count / per_minute, count % per_minute * tick_seconds)
@@ -31,4 +33,5 @@ expect [0, 11, 12, 1439, 1440, 4320].map(clock)
   == ["22:00", "22:00", "22:01", "23:59", "00:00", "04:00"]
 
 expect [0, 1, 23].map(seconds) == ["00", "05", "55"]
+expect to_the_second(130) == "22:10:50"
 expect [0, 3, 12, 30].map(length) == ["0 s", "15 s", "1 min", "2 min 30 s"]

@@ -44,6 +44,14 @@ test "any save either opens, or is kept and the operator is told" {
     (`{"night_number":2,"now":60,"orders":[{"tick":50,"order":"jam"}]}`, true),
     (`{"night_number":2,"now":60,"orders":[{"tick":50,"order":{"give":20}}]}`, false),
     (`{"night_number":2,"now":60,"orders":[{"tick":50,"order":"dance"}]}`, false),
+    (
+      `{"night_number":2,"now":60,"orders":[{"tick":50,"order":{"hand_over":{"pass":1,"cue":{"at":108}}}}]}`,
+      true,
+    ),
+    (
+      `{"night_number":2,"now":60,"orders":[{"tick":50,"order":{"hand_over":{"pass":1,"cue":{"at":60}}}}]}`,
+      false,
+    ),
     (`{"night_number":2,"now":9999,"orders":[]}`, false),
     (`{"night_number":2,"no`, false),
   )

@@ -17,6 +17,12 @@ pub view Help() {
         "in advance or halfway through, but it hears nothing while it turns."
       </li>
       <li>
+        <b>"Plan handovers. "</b>
+        "Hand over presses Give for you later, at a minute that you choose or when another satellite "
+        "is empty. It lapses if either sets first. You can change or cancel it until it happens, and "
+        "a Give doesn't cancel it."
+      </li>
+      <li>
         <b>"Reorder downloads. "</b>
         "Drag a file up its queue. A file frees no room until every 1 MB piece of it is on the ground."
       </li>

@@ -2,7 +2,8 @@
 import icons { Icon }
 import ../rules/aim { degree }
 import ../rules/forecast
-import ../rules/handovers
+import ../rules/handovers { Ending }
+import ../rules/logbook
 import ../rules/orbit { Group, Pass }
 import ../rules/station { TimedOrder }
 import ../rules/ticks
@@ -24,6 +25,7 @@ pub view Passes() {
       <li><i class="key-signal"></i>"Signal"</li>
       <li><i class="key-served"></i>"Has the dish"</li>
       <li><i class="key-turning"></i>"Dish turning"</li>
+      <li><i class="key-handover"></i>"Handover"</li>
     </ul>
   </section>
 }
@@ -57,6 +59,7 @@ view PassRow(pass: Pass, group: Group) {
   live is_contested =
     shift.station.plan.is_contested(shift.tonight.passes, pass, shift.now, shift.endings_ahead)
   live has_choices = not handovers.choices(shift.tonight.passes, pass.id, shift.now).is_empty()
+  live ending = shift.endings_ahead.first_where(ending => ending.handover.pass == pass.id)
 
   <div class="pass of-{pass.satellite.name}">
     <p>
@@ -84,7 +87,28 @@ view PassRow(pass: Pass, group: Group) {
         </button>
       }
     </div>
-    <SignalChart pass={pass} group={group}/>
+    <SignalChart pass={pass} group={group} ending={@ending}/>
+    if @ending is some(ending) { <WaitingHandover pass={pass} ending={ending}/> }
+  </div>
+}
+
+view WaitingHandover(pass: Pass, ending: Ending) {
+  // Canceling comes to the same on any tick until then, so this isn't forecast on every tick.
+  live outcome = shift.what_if(TimedOrder { tick: ending.last_chance(), order: :cancel(pass.id) })
+  live time = ticks.to_the_second(ending.tick)
+
+  <div class="waiting">
+    <div>
+      "Handover {logbook.describe_cue(ending.handover.cue, shift.tonight)} "
+      match ending.outcome {
+        :happens => <small>"Will happen at {@time}"</small>
+        :lapses => <small class="lapsing">"Will lapse at {@time}"</small>
+      }
+    </div>
+    <button class="small cancel" on.click={shift.order(:cancel(pass.id))}>
+      "Cancel " <span class="sr-only">"the handover to {pass.satellite.title} "</span>
+      <Gain stars={@outcome.score - shift.expected.score}/>
+    </button>
   </div>
 }
 
@@ -105,7 +129,7 @@ view GiveButton(pass: Pass) {
 }
 
 // The chart's units are ticks across, and percent of signal up.
-view SignalChart(pass: Pass, group: Group) {
+view SignalChart(pass: Pass, group: Group, ending: Ending?) {
   live turns = shift.at_dawn.dish.stints().filter(
     stint => stint.activity == :turning(pass.satellite)
       and stint.until > group.from
@@ -124,6 +148,9 @@ view SignalChart(pass: Pass, group: Group) {
     }
     for stint in @turns key stint.from {
       <path class="turning" d="M{stint.from} -14H{stint.until}"/>
+    }
+    if ending is some(due) and due.outcome == :happens {
+      <path class="handover" d="M{due.tick} 0V-108"/>
     }
     <path class="now" d="M{shift.now} 0V-108"/>
   </svg>

@@ -1,6 +1,6 @@
 import test_tabs { BrowserTab, css }
 import ../drawing/darkroom { Darkroom }
-import ../operator { NoPaint, open_paused, open_saved, play_for, skip_passes }
+import ../operator { NoPaint, hand_over, open_paused, open_saved, play_for, skip_passes, time_on }
 
 with test_tabs, Darkroom = NoPaint {}
 
@@ -80,4 +80,104 @@ test "on another night, after other orders, a pass given far ahead scores what i
   expect tab.is_visible("Night 7") and gain != 0 and forecast_on(tab) == before + gain
   while not tab.is_disabled("Skip to the next pass") { skip_passes(tab, 1) }
   expect stars_in(tab, ".final-score") == before + gain
+}
+
+fn waiting_on(tab: BrowserTab) -> List<Text> { tab.texts(css(".waiting > div")) }
+
+fn handovers_logged(tab: BrowserTab) -> List<Text> {
+  tab.texts(css(".log td"))
+    .chunks(4)
+    .map(cells => cells.join(" | "))
+    .filter(line => line.contains("hand over"))
+}
+
+test "a row names its handover and marks its moment, and a reload keeps it" {
+  set_time_limit(120s)
+  tab = open_paused()
+  expect tab.texts(css(".pass.of-petrel .standing")) == ["Has priority"]
+  hand_over(tab, "Floe", "22:09")
+  tab.reload()
+  tab.set_frame_rate(4)
+  expect waiting_on(tab) == ["Handover at 22:09 Will happen at 22:09:00"]
+  expect tab.attribute(css(".pass.of-floe .handover"), "d") == "M108 0V-108"
+  expect tab.attribute(css(".pass.of-floe .turning"), "d") == "M108 -14H115"
+  expect tab.count(css(".standing")) == 0 and stars_in(tab, ".pass.of-petrel .give b") == 0
+  skip_passes(tab, 20)
+  expect stars_in(tab, ".final-score") == 52
+}
+
+test "a row says when a recorder will be empty, or that the handover will lapse" {
+  set_time_limit(120s)
+  tab = open_paused()
+  hand_over(tab, "Floe", "When Petrel is empty")
+  expect waiting_on(tab) == ["Handover when Petrel is empty Will happen at 22:10:50"]
+  expect tab.count(css(".handover")) == 1
+  play_for(tab, 8s)
+  expect time_on(tab) == "22:08:00"
+  tab.click("Jam the dish")
+  play_for(tab, 2s)
+  tab.click("Free the dish")
+  expect waiting_on(tab) == ["Handover when Petrel is empty Will lapse at 22:13:10"]
+  expect tab.count(css(".handover")) == 0
+  expect tab.texts(css(".pass.of-petrel .standing")) == ["Has priority"]
+  skip_passes(tab, 1)
+  expect waiting_on(tab).is_empty()
+  expect handovers_logged(tab)
+    == ["22:13 | Floe | Handover | Lapsed: hand over when Petrel is empty"]
+}
+
+test "Cancel changes the forecast by what it says" {
+  set_time_limit(120s)
+  tab = open_paused()
+  tab.click("Later passes")
+  hand_over(tab, "Squall", "22:52")
+  expect forecast_on(tab) == 46
+  tab.click("Cancel the handover to Squall +2★")
+  expect forecast_on(tab) == 48 and waiting_on(tab).is_empty()
+  expect tab.texts(css(".pass.of-barley .standing")) == ["Has priority"]
+  expect tab.texts(css(".pass.of-barley p small"))[0].ends_with("gets 10 min 35 s")
+  expect handovers_logged(tab) == [
+    "22:04 | Squall | Order | Canceled: hand over to its 22:49 pass",
+    "22:04 | Squall | Order | Planned: hand over at 22:52",
+  ]
+}
+
+test "a handover is logged on time during a jam, and the dish turns once it is freed" {
+  set_time_limit(120s)
+  tab = open_paused()
+  hand_over(tab, "Floe", "22:09")
+  play_for(tab, 9s)
+  tab.click("Jam the dish")
+  pointing = tab.texts(css(".instruments dd"))[..2].map(angle => angle)
+  play_for(tab, 3s)
+  expect time_on(tab) == "22:10:00" and tab.texts(css(".instruments dd"))[..2] == pointing
+  expect handovers_logged(tab)[0] == "22:09 | Floe | Handover | Happened: hand over at 22:09"
+  tab.click("Free the dish")
+  play_for(tab, 1s)
+  expect time_on(tab) == "22:10:30" and tab.is_visible("Turning to Floe")
+  play_for(tab, 250ms)
+  expect tab.is_visible("Locked on Floe")
+}
+
+test "a Give gains nothing before a handover that outranks it, and does once that has happened" {
+  set_time_limit(120s)
+  tab = open_paused()
+  hand_over(tab, "Floe", "22:09")
+  expect tab.is_visible("Give to Ember +0★") and tab.count(css(".cancel")) == 1
+  play_for(tab, 10s)
+  expect time_on(tab) == "22:09:00" and tab.count(css(".cancel")) == 0
+  tab.click("Hand over to Floe")
+  expect tab.texts(css(".cue"))[0] == "22:10"
+  tab.click("Close")
+  tab.click("Give to Ember +1★")
+  expect forecast_on(tab) == 53
+}
+
+test "a save from before handovers opens as it was, with none waiting" {
+  set_time_limit(120s)
+  tab = open_saved(
+    `{"night_number":1,"now":720,"orders":[{"tick":48,"order":{"give":1}},{"tick":168,"order":{"give":2}},{"tick":180,"order":"jam"},{"tick":192,"order":"free"},{"tick":480,"order":{"give":4}}]}`
+  )
+  expect time_on(tab) == "23:00:00" and tab.texts(css(".scores dd")) == ["9★", "60★", "48★"]
+  expect waiting_on(tab).is_empty()
 }

@@ -11,8 +11,13 @@ pub type Plan { pub readonly given: List<Int> = [] }
 
 pub fn Plan.new() -> Plan { Plan {} }
 
+pub spec fn with_latest(given: [Int], id: Int) -> [Int] {
+  given.filter(other => other != id) + [id]
+}
+
 pub fn Plan.give(edit self, id: Int) {
   claim @given.last() == id
+  claim @given == with_latest(old @given, id)
 
   @given.retain(other => other != id)
   @given.push(id)

@@ -7,7 +7,7 @@ import ./journal { Entry, agrees_with, is_on_time, is_request_for, of }
 import ./night { Night }
 import ./orbit { Pass }
 import ./pieces { Run }
-import ./plan { Plan }
+import ./plan { Plan, with_latest }
 import ./recorder { Download, Recorder, is_after_moving }
 import ./signal
 import ./ticks
@@ -41,11 +41,16 @@ pub type Station {
   claim @recorders.size == Satellite.all.size and @dish.current.until >= 0
   claim every satellite: Satellite { @recorders[Int(satellite)].capacity == satellite.capacity }
   claim every satellite: Satellite { agrees_with(@journal, satellite, @recorders[Int(satellite)]) }
+  // A pass has one waiting handover at most.
+  claim every later, planned in @waiting {
+    every earlier in 0..later { @waiting[earlier].pass != planned.pass }
+  }
   // The journal is only ever added to.
   claim every method { @journal.starts_with(old @journal) }
 
 pub fn Station.new() -> Station {
   claim result.now() == 0 and not result.is_jammed and result.journal.is_empty()
+  claim result.waiting.is_empty()
   claim every night: Night { result.has_kept_up_with(night) }
 
   Station { recorders: Satellite.all.map(satellite => Recorder(satellite.capacity)) }
@@ -54,6 +59,7 @@ pub fn Station.new() -> Station {
 // Plays a night from its start, giving each order at its time.
 pub fn Station.replay(night: Night, orders: [TimedOrder], until: Int) -> Station {
   claim result.has_kept_up_with(night)
+  claim if orders.is_empty() { result.waiting.is_empty() }
   claim if until >= 0 and are_in_order(orders, until) {
     result.now() == until and played(night, orders, until) == result
   }
@@ -132,6 +138,14 @@ pub fn Station.obey(edit self, order: Order) {
   // Only an order to jam or free moves the jam, and only an order to give changes the plan.
   claim @is_jammed == (order == :jam or (old @is_jammed and order != :free))
   claim if order is :give(pass) { @plan.given.last() == pass } else { @plan == old @plan }
+  claim if order is :give(pass) { @plan.given == with_latest(old @plan.given, pass) }
+
+  // A new handover goes last, in place of its pass's old one. Only that and Cancel drop one.
+  claim @waiting == match order {
+    :hand_over(planned) => (old @waiting).filter(other => other.pass != planned.pass) + [planned]
+    :cancel(pass) => (old @waiting).filter(other => other.pass != pass)
+    else => old @waiting
+  }
 
   // An order to move a file does just that, and no other order touches a queue.
   claim every satellite: Satellite {
@@ -160,6 +174,7 @@ pub fn Station.obey(edit self, order: Order) {
 fn Station.run_until(edit self, night: Night, tick: Int) {
   claim if (old self).has_kept_up_with(night) { @has_kept_up_with(night) }
   claim @now() == max(old @now(), tick)
+  claim if (old @waiting).is_empty() { @waiting.is_empty() }
   claim every orders: List<TimedOrder> {
     if are_in_order(orders, old @now()) and played(night, orders, old @now()) == old self {
       played(night, orders, @now()) == self
@@ -169,47 +184,36 @@ fn Station.run_until(edit self, night: Night, tick: Int) {
   while @now() < tick { @step(night) }
 }
 
-// Handovers are settled as the clock reaches their moment, and so before any order at that time.
 pub fn Station.step(edit self, night: Night) {
-  @play_tick(night)
-  @settle_handovers(night)
-}
-
-fn Station.settle_handovers(edit self, night: Night) {
-  var still_waiting = List<Handover>()
-  for planned in @waiting {
-    outcome = planned.outcome(night.passes, @recorders, @now()) else {
-      still_waiting.push(planned)
-      continue
-    }
-
-    if outcome == :happens { @plan.give(planned.pass) }
-    @journal.push(Entry { tick: @now(), event: :settled(planned, outcome) })
-  }
-
-  @waiting = still_waiting
-}
-
-fn Station.play_tick(edit self, night: Night) {
   spec tick_played = old @now()
   claim @dish.is_one_tick_after(old @dish)
-  claim @is_jammed == old @is_jammed and @plan == old @plan
-  claim @has_dated_entries_since(old self, tick_played)
+  claim @is_jammed == old @is_jammed
   claim if (old self).has_kept_up_with(night) { @has_kept_up_with(night) }
+
+  // The handovers whose moment has come stop waiting, and are written down after the tick's own
+  // entries. Those that happen are given the dish in the order planned, and nothing else is.
+  claim @waiting == left_of(old @waiting, night.passes, @recorders, @now())
+  claim every planned in @waiting {
+    (old @waiting).has(planned)
+      and planned.rightful_outcome(night.passes, @recorders, @now()) is none
+  }
+
+  claim @plan.given == given_after(old @plan.given, old @waiting, night.passes, @recorders, @now())
+  claim @has_written_since(old self, endings_of(old @waiting, night.passes, @recorders, @now()))
 
   // The dish stays still while it is jammed.
   claim (@dish.activity() == :jammed) == @is_jammed
   claim if @is_jammed { @dish.aim() == old @dish.aim() }
 
   // Otherwise it goes to the pass that the plan picks.
-  claim if not @is_jammed and @plan.holder(night.passes, tick_played) is some(id) {
+  claim if not @is_jammed and (old @plan).holder(night.passes, tick_played) is some(id) {
     @dish.activity().is_for(night.passes[id].satellite)
   }
 
   // It serves a satellite only while it points at that satellite's place in the sky.
   claim if @dish.activity() is :serving(satellite) {
     @sender is some(id)
-      and @plan.holder(night.passes, tick_played) == id
+      and (old @plan).holder(night.passes, tick_played) == id
       and night.passes[id].satellite == satellite
       and night.passes[id].aim_at(tick_played) == @dish.aim()
   }
@@ -257,6 +261,40 @@ fn Station.play_tick(edit self, night: Night) {
   }
 
   if @sender is some(id) { @listen(night, night.passes[id], tick) }
+
+  // The clock has now moved on, so these come before any order at its new time.
+  @settle_handovers(night)
+}
+
+fn Station.settle_handovers(edit self, night: Night) {
+  claim @dish == old @dish and @is_jammed == old @is_jammed and @sender == old @sender
+  claim @recorders == old @recorders and @has_pictures_of(old self)
+  claim @waiting == left_of(old @waiting, night.passes, @recorders, @now())
+  claim every planned in @waiting {
+    (old @waiting).has(planned)
+      and planned.rightful_outcome(night.passes, @recorders, @now()) is none
+  }
+
+  claim @plan.given == given_after(old @plan.given, old @waiting, night.passes, @recorders, @now())
+  claim @journal == old @journal + endings_of(old @waiting, night.passes, @recorders, @now())
+  claim @has_asked_nothing_since(old self)
+
+  now = @now()
+  for done, planned in @waiting {
+    invariant @plan.given
+      == given_after(old @plan.given, @waiting[..done], night.passes, @recorders, now)
+    invariant @journal == old @journal + endings_of(@waiting[..done], night.passes, @recorders, now)
+    invariant every satellite: Satellite {
+      agrees_with(@journal, satellite, @recorders[Int(satellite)])
+    }
+
+    outcome = planned.outcome(night.passes, @recorders, now) else continue
+    if outcome == :happens { @plan.give(planned.pass) }
+    proof journal.one_more_entry(@journal, Entry { tick: now, event: :settled(planned, outcome) })
+    @journal.push(Entry { tick: now, event: :settled(planned, outcome) })
+  }
+
+  @waiting.retain(planned => planned.outcome(night.passes, @recorders, now) is none)
 }
 
 fn target_of(pass: Pass, tick: Int) -> Target {

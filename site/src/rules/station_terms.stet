@@ -57,11 +57,64 @@ spec fn Station.has_asked_fully_since(self, before: Station, satellite: Satellit
 }
 
 spec fn Station.has_dated_entries_since(self, before: Station, tick: Int) -> Bool {
-  every at in before.journal.size..@journal.size { @journal[at].tick == tick }
+  every at in before.journal.size..@journal.size { is_written_on(@journal[at], tick) }
+}
+
+// The new entries are those of the one tick that was played, and then just these endings.
+spec fn Station.has_written_since(self, before: Station, endings: [Entry]) -> Bool {
+  first_ending = @journal.size - endings.size
+  first_ending >= before.journal.size
+    and @journal[first_ending..] == endings
+    and every at in before.journal.size..first_ending { is_written_on(@journal[at], before.now()) }
+}
+
+// A handover ends between two ticks, and never during one.
+spec fn is_written_on(entry: Entry, tick: Int) -> Bool {
+  entry.tick == tick and entry.event is not :settled(_, _)
 }
 
 spec fn Station.has_asked_nothing_since(self, before: Station) -> Bool {
   every at in before.journal.size..@journal.size { @journal[at].event is not :requested(_) }
+}
+
+// These three say what becomes of the waiting handovers when the clock reaches `now`.
+
+spec fn left_of(
+  waiting: [Handover],
+  passes: [Pass],
+  recorders: [Recorder],
+  now: Int,
+) -> [Handover] {
+  waiting.filter(planned => planned.rightful_outcome(passes, recorders, now) is none)
+}
+
+spec fn endings_of(
+  waiting: [Handover],
+  passes: [Pass],
+  recorders: [Recorder],
+  now: Int,
+) -> [Entry] {
+  waiting.flat_map(planned => if planned.rightful_outcome(passes, recorders, now) is some(outcome) {
+    [Entry { tick: now, event: :settled(planned, outcome) }]
+  } else {
+    []
+  })
+}
+
+spec fn given_after(
+  given: [Int],
+  waiting: [Handover],
+  passes: [Pass],
+  recorders: [Recorder],
+  now: Int,
+) -> [Int] {
+  last = waiting.last() else return given
+  before = given_after(given, waiting[..waiting.size - 1], passes, recorders, now)
+  if last.rightful_outcome(passes, recorders, now) == :happens {
+    with_latest(before, last.pass)
+  } else {
+    before
+  }
 }
 
 // The rest say what a helper leaves alone, so that its callers' claims can be proved.
@@ -69,6 +122,7 @@ spec fn Station.has_asked_nothing_since(self, before: Station) -> Bool {
 spec fn Station.has_controls_of(self, other: Station) -> Bool {
   @dish == other.dish
     and @plan == other.plan
+    and @waiting == other.waiting
     and @is_jammed == other.is_jammed
     and @sender == other.sender
 }

@@ -1,7 +1,7 @@
 // The operator's watch: a night, the orders that she has given, and the station that they led to.
 import ./aim { Aim }
 import ./forecast { foresee }
-import ./handovers
+import ./handovers { Handover }
 import ./history { are_in_order, played }
 import ./night { Night, dawn, handover, last_night }
 import ./progress { Progress }
@@ -22,6 +22,9 @@ pub type Watch {
   claim 1 <= @night.number <= last_night and @night == Night(@night.number)
   claim every at in 0..@orders.size { was_allowed(@night, @orders, at) }
   claim every timed in @orders { makes_sense(timed, @night) }
+  // No handover is left waiting once its moment has gone, or after it was canceled or replaced.
+  claim every planned in @station.waiting { is_still_ahead(planned, @night, @station.now()) }
+  claim every planned in @station.waiting { is_still_wanted(planned, @orders) }
   claim every method {
     @night == old @night and @station.journal.starts_with(old @station.journal)
   }
@@ -33,6 +36,22 @@ spec fn was_allowed(night: Night, orders: [TimedOrder], at: Int) -> Bool {
   played(night, orders[..at], orders[at].tick) is some(station)
     and station.now() == orders[at].tick
     and is_allowed(orders[at].order, night, station)
+}
+
+spec fn is_still_ahead(planned: Handover, night: Night, now: Int) -> Bool {
+  night.passes.get(planned.pass) is some(pass) and match planned.cue {
+    :at(tick) => now < tick and pass.is_up(tick)
+    :when_empty(id) => night.passes.get(id) is some(other) and now < min(pass.sets(), other.sets())
+  }
+}
+
+spec fn is_still_wanted(planned: Handover, orders: [TimedOrder]) -> Bool {
+  any at, timed in orders {
+    timed.order == :hand_over(planned) and every later in at + 1..orders.size {
+      orders[later].order != :cancel(planned.pass)
+        and not (orders[later].order is :hand_over(other) and other.pass == planned.pass)
+    }
+  }
 }
 
 // Whatever `is_allowed` says, the log never has an order that is outside the shift, or that names
@@ -110,6 +129,10 @@ pub fn Watch.advance_to(edit self, tick: Int) {
   claim @now() == max(old @now(), min(tick, dawn))
 
   while @station.now() < min(tick, dawn) {
+    invariant every planned in @station.waiting {
+      is_still_ahead(planned, @night, @station.now()) and is_still_wanted(planned, @orders)
+    }
+
     @previous_aim = @station.dish.aim()
     @station.step(@night)
   }

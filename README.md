@@ -62,10 +62,19 @@ cover calls that return, and don't say that nothing panics.
 Any two contacts are at least 20 seconds apart, and far enough apart to turn from one to the other at
 2° a second on each axis. The dish never moves faster than that, and stays still from an order to jam
 it until an order to free it. When it is free it goes to the pass that the plan picks, which is the
-one that was given last for as long as that is up. It serves a satellite only while it points at that
-satellite's place on its track, and on each tick no other satellite gains a piece on the ground. That
-the tracks are true orbits, that the dish does get there and lock on, and the plan's other choices
-are only tested.
+one that was given or handed over last for as long as that is up. It serves a satellite only while it
+points at that satellite's place on its track, and on each tick no other satellite gains a piece on
+the ground. That the tracks are true orbits, that the dish does get there and lock on, and the plan's
+other choices are only tested.
+
+**A handover happens once, at its moment** (handovers, station, watch). A pass has one waiting at most.
+It waits until it is canceled or replaced, or until the first step on which it is due or lapses, and no
+longer. That step writes it in the journal, jammed or not. Those that happen change the plan just as
+Gives would, in the order planned, and move no dish or file by themselves. A pass's list has just the
+choices that are possible, and the best is the first that gains most, if any gains. That the whole
+night then ends as it would with Gives pressed by hand is only tested, against a plain model on
+generated nights and orders. So are the order of the list, the time in a pass's row, and "Has
+priority".
 
 **A file is cleared only after every piece is on the ground** (recorder, pieces, station, night).
 Every cleared file has all its pieces. Sending changes one piece of one file, which counts as received
@@ -99,16 +108,19 @@ none is changed later. The log's words and the timeline's lines are only tested.
 
 **The forecast is exact until the next order** (watch, history, forecast). If no more orders are
 given, the station at 04:00 is the one that was forecast, down to its journal and its dish's record.
-A Give button's figure is that same forecast with one more order, so it is exact once its pass is
-within two minutes. Before then, the button supposes that the order is put off until that time. The
-plan is proved to pick the same passes meanwhile, and that the night then ends the same way is only
-tested, on generated nights and orders. A recorder's card is handed the first of the forecast's lost
-pictures that is still to be taken. Its time "without the dish" is only tested.
+A choice's figure is that same forecast with one more order, so it is exact. So is a Give's, once its
+pass is within two minutes and lacks priority even without the waiting handovers. Any other Give
+supposes that the order is put off, though never past a handover. The plan is proved to pick the same
+passes meanwhile. A Cancel supposes that it is put off until just before its handover ends. That
+putting either off leaves the night's end the same is only tested, on generated nights and orders. A
+recorder's card is handed the first of the forecast's lost pictures that is still to be taken. Its
+time "without the dish" is only tested.
 
 **A save opens just when a shift could have made it** (watch), and it opens with the same station as
 that shift had. Its orders are in time order and inside the shift, and none names a pass that isn't
-there or another satellite's picture. The rest of the rule for orders, writing a save as text and
-reading it back, and which save a tab opens, are only tested.
+there or another satellite's picture. No handover in it is for a time that has come, or at which its
+pass isn't up. The rest of the rule for orders, writing a save as text and reading it back, which save
+a tab opens, and that saves from before handovers keep their history and score, are only tested.
 
 The score is only tested too, as are the few lines in state/ that hand the watch to the forecast and
 the views, and all that the page shows. The page tests read back its figures, lists and charts. How
@@ -127,4 +139,5 @@ of the station's claims.
 The page uses Stet's look, icons, sortable lists, data tables, dialogs, menus, toasts, tooltips and
 shortcuts. It leaves out tabs and panes, since an operator watches all the panels at once and they
 have to stack on a phone. It leaves out zoomable, since the timeline has a close-up of its own and the
-pictures have no more detail to show.
+pictures have no more detail to show. The list of handovers is a dialog and not a menu, since the
+clock and the shortcuts have to wait while it is open, and a menu with a button doesn't say when it is.

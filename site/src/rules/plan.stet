@@ -47,15 +47,15 @@ pub fn Plan.goal(self, passes: [Pass], tick: Int) -> Int? {
 
 // Returns a tick until which giving this pass could be put off, and still do just what it would
 // now. That is never past a handover, since whichever comes later outranks the other.
-pub fn Plan.takes_effect(self, passes: [Pass], pass: Pass, now: Int, ahead: [Ending]) -> Int {
+pub fn Plan.takes_effect(self, passes: [Pass], id: Int, now: Int, ahead: [Ending]) -> Int {
   claim result >= now
 
-  is_near_at = max(now, pass.rises - lead_ticks)
+  is_near_at = max(now, passes[id].rises - lead_ticks)
   next = ahead.first_where(ending => ending.outcome == :happens) else return is_near_at
   latest = max(now, next.last_chance())
 
   // A pass that already has priority gains nothing from the order before then.
-  if @is_contested(passes, pass, now, []) { min(is_near_at, latest) } else { latest }
+  if @is_contested(passes, id, now, []) { min(is_near_at, latest) } else { latest }
 }
 
 spec fn Plan.after_giving(self, id: Int) -> Plan {
@@ -72,23 +72,23 @@ pub proof fn giving_changes_nothing_sooner(
   ahead: [Ending],
   tick: Int,
 ) {
-  require 0 <= id < passes.size and passes[id].id == id and now <= tick
-  claim if plan.takes_effect(passes, passes[id], now, ahead) returns first and tick < first {
+  require 0 <= id < passes.size and now <= tick
+  claim if plan.takes_effect(passes, id, now, ahead) returns first and tick < first {
     plan.after_giving(id).goal(passes, tick) == plan.goal(passes, tick)
   }
 }
 
 // Returns whether another satellite holds any of what is left of this pass, once the handovers that
 // are ahead have happened.
-pub fn Plan.is_contested(self, passes: [Pass], pass: Pass, now: Int, ahead: [Ending]) -> Bool {
-  for tick in max(now, pass.rises)..pass.sets() {
+pub fn Plan.is_contested(self, passes: [Pass], id: Int, now: Int, ahead: [Ending]) -> Bool {
+  for tick in max(now, passes[id].rises)..passes[id].sets() {
     holder = if ahead.last_where(ending => is_in_force(ending, passes, tick)) is some(ending) {
       some(ending.handover.pass)
     } else {
       @holder(passes, tick)
     }
 
-    if holder != pass.id { return true }
+    if holder != id { return true }
   }
 
   false

@@ -37,7 +37,7 @@ fn expect_as_promised(take watch: Watch, order: Order, tick: Int) {
 
 fn expect_give_as_promised(watch: Watch, pass: Pass) {
   tick =
-    watch.station.plan.takes_effect(watch.night.passes, pass, watch.now(), endings_ahead(watch))
+    watch.station.plan.takes_effect(watch.night.passes, pass.id, watch.now(), endings_ahead(watch))
   expect_as_promised(watch, :give(pass.id), tick)
 }
 
@@ -66,7 +66,7 @@ test "each row is right about its handover, and about having priority" (number: 
   var watch = worked(number, whims, is_hurried: true)
   ahead = endings_ahead(watch)
   passes = copy watch.night.passes
-  said = passes.map(pass => watch.station.plan.is_contested(passes, pass, watch.now(), ahead))
+  said = passes.map(pass => watch.station.plan.is_contested(passes, pass.id, watch.now(), ahead))
   expect ahead.map(ending => ending.handover).sorted_by(planned => planned.pass)
     == watch.station.waiting.sorted_by(planned => planned.pass)
 

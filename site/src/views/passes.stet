@@ -57,7 +57,7 @@ view Pager() {
 view PassRow(pass: Pass, group: Group) {
   live served = forecast.contacts(shift.at_dawn, pass).sum(stint => stint.until - stint.from)
   live is_contested =
-    shift.station.plan.is_contested(shift.tonight.passes, pass, shift.now, shift.endings_ahead)
+    shift.station.plan.is_contested(shift.tonight.passes, pass.id, shift.now, shift.endings_ahead)
   live has_choices = not handovers.choices(shift.tonight.passes, pass.id, shift.now).is_empty()
   live ending = shift.endings_ahead.first_where(ending => ending.handover.pass == pass.id)
 
@@ -113,9 +113,9 @@ view WaitingHandover(pass: Pass, ending: Ending) {
 }
 
 view GiveButton(pass: Pass) {
-  // The order does nothing until its pass is near, so there is no need to forecast on every tick.
+  // The order does nothing until then, so there is no need to forecast on every tick.
   live takes_effect =
-    shift.station.plan.takes_effect(shift.tonight.passes, pass, shift.now, shift.endings_ahead)
+    shift.station.plan.takes_effect(shift.tonight.passes, pass.id, shift.now, shift.endings_ahead)
   live outcome = shift.what_if(TimedOrder { tick: @takes_effect, order: :give(pass.id) })
 
   <button

@@ -10,6 +10,18 @@ is overhead. Get their pictures home before their recorders fill.
 The page is written in Stet and has no server. Stet's pages are experimental, and this one has been
 tried only in Chromium.
 
+## Questions for the owner
+
+The ticket gives Request now to any file with missing pieces. In two cases a press would break a rule
+that must always hold, so the rule is kept, and the button is disabled and says why. Either could be
+allowed later without harming a save, but couldn't then be taken back.
+
+- **Should a request reach a satellite that the dish isn't serving?** It doesn't, since the one dish
+  serves one satellite at a time, and none while it is jammed or turning. The file is requested
+  automatically when its next contact begins.
+- **Should she be able to ask while some of the file is still unsent or requested?** She can't, since a
+  request names every piece that isn't on the ground, and the red ones would be only some of those.
+
 ## Using it
 
 The station runs by itself, and stays with whichever satellite rose first. A picture that gets home
@@ -22,6 +34,9 @@ autopilot by 04:00.
   then acts as Give would. Each choice says what it would gain or cost, and so does Cancel. A pass has
   one waiting handover at most, which lapses if either satellite sets while it waits.
 - **Reorder downloads** by dragging a file, or with its arrow. Click a file to see its pieces.
+- **Request now**, in a file's panel, sends a repeat request for its red pieces at once, even while
+  paused. The dish has to be serving its satellite, and the file must have nothing left to send. The
+  file keeps its place in the queue, and the automatic requests keep their times.
 - **Jam the dish.** The satellite goes on sending, and the hole has to be requested afterward.
 - <kbd>P</kbd> pauses, <kbd>N</kbd> skips to the next pass, <kbd>J</kbd> jams and <kbd>?</kbd> opens
   the guide. The clock hurries while the sky is empty, and waits while the guide or a list of handovers
@@ -29,8 +44,10 @@ autopilot by 04:00.
 
 The brief left these open, so they are this page's choices.
 
-- Repeat requests go up when a contact begins and once a minute after that, for each file that has
-  holes and nothing left to send.
+- Automatic repeat requests go up when a contact begins and once a minute after that, for each file
+  that has holes and nothing left to send.
+- Request now stops working as soon as the dish is jammed or the satellite sets. After a Give, it works
+  until the dish moves. The log has two lines for it: her order, and then the request.
 - A full recorder loses the new picture, and keeps the old ones.
 - A night follows from its number. The forecast plays it through, rain, noise and waiting handovers
   included, so it is exact until the next order.
@@ -47,10 +64,10 @@ The brief left these open, so they are this page's choices.
 - A save is a night's number, its time and its orders. It has no version, because a change to the page
   must leave an old save's history as it was.
 - An order has to come during the shift, and give a pass that hasn't set, plan a handover that its
-  pass's list offers, cancel one that is waiting, move a file among its own recorder's, jam a free dish
-  or free a jammed one. A save with any other order, or with its orders out of time order, is refused.
-  The page then says so and starts night 1, and keeps that save in the browser's storage as
-  `shift.unread`.
+  pass's list offers, cancel one that is waiting, move a file among its own recorder's, request a file
+  whose button is enabled, jam a free dish or free a jammed one. A save with any other order, or with
+  its orders out of time order, is refused. The page then says so and starts night 1, and keeps that
+  save in the browser's storage as `shift.unread`.
 
 ## The rules, and what is proved
 

@@ -39,3 +39,9 @@ test "an old save opens with the history and score that it had" {
     (41, "4157fb630f18f59a"),
   ]
 }
+
+const save_with_handovers = `{"night_number":1,"now":720,"orders":[{"tick":48,"order":{"hand_over":{"pass":1,"cue":{"at":108}}}},{"tick":480,"order":{"hand_over":{"pass":4,"cue":{"at":600}}}}]}`
+
+test "so does a save from before Request now" {
+  expect ending_of(save_with_handovers) == (58, "42e883937f2ed41b")
+}

@@ -18,6 +18,14 @@ test "a reload brings back the same shift, paused" {
   expect tab.texts(css("main")) == before and time_on(tab) == "22:05:00"
 }
 
+test "a save from before Request now opens with its score and forecast" {
+  set_time_limit(120s)
+  tab = open_saved(
+    `{"night_number":1,"now":720,"orders":[{"tick":48,"order":{"hand_over":{"pass":1,"cue":{"at":108}}}},{"tick":480,"order":{"hand_over":{"pass":4,"cue":{"at":600}}}}]}`
+  )
+  expect time_on(tab) == "23:00:00" and tab.texts(css(".scores dd")) == ["9★", "58★", "48★"]
+}
+
 test "a save that makes no sense starts the first night" {
   set_time_limit(120s)
   tab = open_saved(

@@ -25,6 +25,7 @@ with Darkroom = Painter {}
 // Pieces are sent and requested, and files are moved, only in the functions whose claims say how.
 claim never uses Recorder.send except [Station.listen]
 claim never uses Recorder.request_repeat except [Station.request_repeats]
+claim never uses Recorder.request_file except [Station.request_now]
 claim never uses Recorder.reorder except [Station.obey]
 
 view Page() {

@@ -60,6 +60,7 @@ fn describe_order(order: Order, tonight: Night) -> (Text, Text, Text) {
       pass = tonight.passes[id]
       (pass.satellite.title, "Order", "Canceled: hand over to its {ticks.clock(pass.rises)} pass")
     }
+    :request(id) => about(tonight.pictures[id], "Order", "repeat requested by the operator")
   }
 }
 

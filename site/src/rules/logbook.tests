@@ -19,6 +19,9 @@ expect words(:ordered(:reorder(:petrel, 2, 1)))
 expect words(:ordered(:reorder(:petrel, 0, none))) == "Petrel | Order | Amber Shoals: last"
 expect words(:ordered(:free)) == "Dish | Order | Freed"
 
+expect words(:ordered(:request(0)))
+  == "Petrel | Order | Amber Shoals: repeat requested by the operator"
+
 const at_nine = Handover { pass: 1, cue: :at(108) }
 const after_petrel = Handover { pass: 1, cue: :when_empty(0) }
 

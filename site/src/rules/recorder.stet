@@ -136,26 +136,45 @@ pub spec fn Recorder.has_marked_the_holes_of(self, before: Recorder) -> Bool {
   }
 }
 
+// Only the file that the request is for changes, and the pieces that it names are marked.
+pub spec fn Recorder.is_after_making(self, request: Request, before: Recorder) -> Bool {
+  @queue.size == before.queue.size and any at, file in before.queue {
+    file.pieces.needs_request()
+      and request.is_right_for(file)
+      and @queue[at].is_after_requesting(file)
+      and is_exact_request(request.runs, @queue[at].pieces)
+      and not @queue[at].pieces.needs_request()
+      and every other in 0..@queue.size { other == at or @queue[other] == before.queue[other] }
+  }
+}
+
 // Makes a repeat request for the first file that needs one.
 pub fn Recorder.request_repeat(edit self) -> Request? {
   claim (result is none) == every file in old @queue { not file.pieces.needs_request() }
   claim if result is none { @queue == old @queue }
   claim if result is some(request) { @taken.has(request.picture) }
-
-  // Only the file that the request is for changes, and the pieces that it names are marked.
   claim @queue.size == old @queue.size
-  claim if result is some(request) {
-    any at, file in old @queue {
-      file.pieces.needs_request()
-        and request.is_right_for(file)
-        and @queue[at].is_after_requesting(file)
-        and is_exact_request(request.runs, @queue[at].pieces)
-        and not @queue[at].pieces.needs_request()
-        and every other in 0..@queue.size { other == at or @queue[other] == old @queue[other] }
-    }
-  }
+  claim if result is some(request) { @is_after_making(request, old self) }
 
   at = try @queue.find_where(file => file.pieces.needs_request())
+  runs = try @queue[at].pieces.request_repeat()
+  Request { picture: @queue[at].picture, runs }
+}
+
+pub fn Recorder.needs_request_for(self, id: Int) -> Bool {
+  @queue.any(file => file.picture.id == id and file.pieces.needs_request())
+}
+
+// Makes a repeat request for this picture's file, if it needs one.
+pub fn Recorder.request_file(edit self, id: Int) -> Request? {
+  claim (result is not none) == old @needs_request_for(id)
+  claim if result is some(request) {
+    request.picture.id == id and @taken.has(request.picture) and @is_after_making(request, old self)
+  } else {
+    @queue == old @queue
+  }
+
+  at = try @queue.find_where(file => file.picture.id == id and file.pieces.needs_request())
   runs = try @queue[at].pieces.request_repeat()
   Request { picture: @queue[at].picture, runs }
 }

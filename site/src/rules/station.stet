@@ -21,6 +21,7 @@ pub type Order =
   | free
   | hand_over(Handover)
   | cancel(pass: Int)
+  | request(picture: Int)
 
 pub data TimedOrder { tick: Int, order: Order }
 
@@ -84,6 +85,11 @@ pub fn Station.replay(night: Night, orders: [TimedOrder], until: Int) -> Station
 pub fn Station.now(self) -> Int { @dish.current.until }
 pub fn Station.recorder(self, satellite: Satellite) -> read Recorder { @recorders[Int(satellite)] }
 
+// Returns the satellite that a request would reach. A jam counts from when it is ordered.
+pub fn Station.in_contact(self) -> Satellite? {
+  if not @is_jammed and @dish.activity() is :serving(satellite) { satellite } else { none }
+}
+
 // Returns the pictures that are whole on the ground, in the order that they got there.
 pub fn Station.pictures_home(self) -> List<Picture> {
   claim every satellite: Satellite {
@@ -123,9 +129,10 @@ pub fn Station.latest_request(self, id: Int) -> (Int, List<Run>)? {
 }
 
 pub fn Station.obey(edit self, order: Order) {
+  spec written = Entry { tick: old @now(), event: :ordered(order) }
+
   // An order can't move the dish, clear a file or bring down a piece by itself.
   claim @dish == old @dish
-  claim @journal == old @journal + [Entry { tick: @now(), event: :ordered(order) }]
   claim every satellite: Satellite {
     @recorder(satellite).cleared == old @recorder(satellite).cleared
       and @received_from(satellite) == old @received_from(satellite)
@@ -147,15 +154,31 @@ pub fn Station.obey(edit self, order: Order) {
     else => old @waiting
   }
 
-  // An order to move a file does just that, and no other order touches a queue.
+  // Each order is written down. If it asks for a request that can be made, that is written next.
+  claim if order is :request(id) and (old self).can_request(id) {
+    @journal.last() is some(sent)
+      and @journal == old @journal + [written, sent]
+      and @has_just_requested(id, old self)
+  } else {
+    @journal == old @journal + [written]
+  }
+
+  // Her requests are as exact as the station's own, and go only to the satellite that it serves.
+  claim @has_asked_rightly_since(old self)
+  claim if @is_jammed { @has_asked_nothing_since(old self) }
+
+  // An order to move a file does just that, and only that or a request touches a queue.
   claim every satellite: Satellite {
     if order is :reorder(whose, id, before) and whose == satellite {
       is_after_moving(@recorder(satellite).queue, old @recorder(satellite).queue, id, before)
-    } else {
+    } else if not (order is :request(id)
+        and (old self).can_request(id)
+        and @in_contact() == satellite) {
       @recorder(satellite).queue == old @recorder(satellite).queue
     }
   }
 
+  @journal.push(Entry { tick: @now(), event: :ordered(order) })
   match order {
     :give(pass) => @plan.give(pass)
     :reorder(satellite, id, before) => @recorders[Int(satellite)].reorder(id, before)
@@ -166,9 +189,14 @@ pub fn Station.obey(edit self, order: Order) {
       @waiting.push(planned)
     }
     :cancel(pass) => @waiting.retain(other => other.pass != pass)
+    :request(id) => @request_now(id)
   }
+}
 
-  @journal.push(Entry { tick: @now(), event: :ordered(order) })
+fn Station.request_now(edit self, id: Int) {
+  satellite = @in_contact() else return
+  request = @recorders[Int(satellite)].request_file(id) else return
+  @journal.push(Entry { tick: @now(), event: :requested(request) })
 }
 
 fn Station.run_until(edit self, night: Night, tick: Int) {

@@ -67,7 +67,7 @@ test "a satellite stops sending to a jammed dish when it sets" {
   expect (sent.count(:received), sent.count(:missing), sent.count(:unsent)) == (60, 20, 16)
 }
 
-type Whim = give(u8) | send_last(Satellite) | jam | free
+type Whim = give(u8) | send_last(Satellite) | jam | free | request(u8)
 
 fn order_for(whim: Whim, station: Station) -> Order {
   match whim {
@@ -76,6 +76,7 @@ fn order_for(whim: Whim, station: Station) -> Order {
       :reorder(satellite, station.recorder(satellite).queue.first()?.picture.id else 0, none)
     :jam => :jam
     :free => :free
+    :request(id) => :request(id % 15)
   }
 }
 
@@ -86,9 +87,7 @@ fn holes(station: Station, wanted: Picture) -> List<Int> {
   List.filled_by(wanted.size(), at => Int(at)).filter(at => file.pieces.states[at] != :received)
 }
 
-fn step_and_check(edit station: Station, night: Night) {
-  before = copy station
-  station.step(night)
+fn check_since(before: Station, station: Station) {
   for entry in station.journal[before.journal.size..] {
     if entry.event is :requested(request) {
       named =
@@ -108,8 +107,15 @@ test "the journal tells the truth, whatever the operator does" (whims: List<(u8,
   night = Night(1)
   var station = Station()
   for (pause, whim) in whims {
-    for _ in 0..pause % 32 { step_and_check(edit station, night) }
+    for _ in 0..pause % 32 {
+      before = copy station
+      station.step(night)
+      check_since(before, station)
+    }
+
+    before = copy station
     station.obey(order_for(whim, station))
+    check_since(before, station)
   }
 }
 

@@ -56,6 +56,22 @@ spec fn Station.has_asked_fully_since(self, before: Station, satellite: Satellit
   }
 }
 
+spec fn Station.can_request(self, id: Int) -> Bool {
+  not @is_jammed
+    and @dish.activity() is :serving(satellite)
+    and @recorder(satellite).needs_request_for(id)
+}
+
+// The newest entry is a request for this picture, which the satellite that is served has marked.
+spec fn Station.has_just_requested(self, id: Int, before: Station) -> Bool {
+  @journal.last() is some(entry)
+    and entry.tick == @now()
+    and entry.event is :requested(request)
+    and request.picture.id == id
+    and @dish.activity() is :serving(satellite)
+    and @recorder(satellite).is_after_making(request, before.recorder(satellite))
+}
+
 spec fn Station.has_dated_entries_since(self, before: Station, tick: Int) -> Bool {
   every at in before.journal.size..@journal.size { is_written_on(@journal[at], tick) }
 }

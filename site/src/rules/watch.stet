@@ -1,8 +1,10 @@
 // The operator's watch: a night, the orders that she has given, and the station that they led to.
 import ./aim { Aim }
+import ./fleet { Satellite }
 import ./forecast { foresee }
 import ./handovers { Handover }
 import ./history { are_in_order, played }
+import ./journal { is_request_for }
 import ./night { Night, dawn, handover, last_night }
 import ./progress { Progress }
 import ./station { Order, Station, TimedOrder }
@@ -66,6 +68,7 @@ spec fn makes_sense(timed: TimedOrder, night: Night) -> Bool {
     :reorder(satellite, id, before) => night.pictures.get(id)?.satellite == satellite
       and night.pictures.get(before else id)?.satellite == satellite
     :jam | :free => true
+    :request(id) => 0 <= id < night.pictures.size
   }
 }
 
@@ -80,7 +83,16 @@ fn is_allowed(order: Order, night: Night, station: Station) -> Bool {
     :free => station.is_jammed
     :hand_over(planned) => handovers.choices(night.passes, planned.pass, station.now()).has(planned)
     :cancel(id) => station.waiting.any(planned => planned.pass == id)
+    :request(id) => night.pictures.get(id) is some(picture)
+      and can_hear(picture.satellite, night, station)
+      and station.recorder(picture.satellite).needs_request_for(id)
   }
+}
+
+// The dish's record is of the last tick, and the satellite may have set since.
+pub fn can_hear(satellite: Satellite, night: Night, station: Station) -> Bool {
+  station.in_contact() == satellite
+    and night.passes.any(pass => pass.satellite == satellite and pass.is_up(station.now()))
 }
 
 pub fn Watch.new(number: Int) -> Watch {
@@ -146,6 +158,16 @@ pub fn Watch.order(edit self, given: Order) -> Bool {
     @orders == old @orders + [TimedOrder { tick: @now(), order: given }]
   } else {
     self == old self
+  }
+
+  // A request that is allowed does go up, and to a satellite that is there to hear it.
+  claim if result and given is :request(id) {
+    @station.journal.last() is some(entry)
+      and is_request_for(entry, id)
+      and not @station.is_jammed
+      and any pass in @night.passes {
+        pass.is_up(@now()) and @station.dish.activity() == :serving(pass.satellite)
+      }
   }
 
   if not is_allowed(given, @night, @station) { return false }

@@ -2,10 +2,17 @@
 import ./fleet { Satellite }
 import ./handovers
 import ./station { Order }
-import ./watch { Watch }
+import ./watch { Watch, can_hear }
 
 // What an operator might do next. The numbers pick among whatever is on the page at the time.
-pub type Whim = give(u8) | move(Satellite, u8, u8) | jam_or_free | hand_over(u8, u8) | cancel(u8)
+pub type Whim =
+  | give(u8)
+  | move(Satellite, u8, u8)
+  | jam_or_free
+  | hand_over(u8, u8)
+  | cancel(u8)
+  | request(u8)
+
 pub type Whims = List<(u8, Whim)> where it.size <= 12
 
 pub fn order_for(whim: Whim, watch: Watch) -> Order? {
@@ -29,6 +36,13 @@ pub fn order_for(whim: Whim, watch: Watch) -> Order? {
       Order.hand_over(listed.reversed()[from_the_end % listed.size])
     }
     :cancel(pick) => Order.cancel((try watch.station.waiting.get(pick % 2)).pass)
+    :request(pick) => {
+      satellite = try watch.station.in_contact()
+      if not can_hear(satellite, watch.night, watch.station) { return none }
+      waiting = watch.station.recorder(satellite).queue.filter(file => file.pieces.needs_request())
+      if waiting.is_empty() { return none }
+      Order.request(waiting[pick % waiting.size].picture.id)
+    }
   }
 }
 
@@ -38,6 +52,13 @@ pub fn worked(number: u32, whims: Whims, is_hurried: Bool = false) -> Watch {
   var watch = Watch(1 + number % 1000)
   for (pause, whim) in whims {
     watch.advance_to(watch.now() + if is_hurried { Int(pause % 24) } else { 2 * Int(pause) })
+
+    // A file seldom waits for a request, so she watches for one for a while.
+    for _ in 0..if is_hurried { 12 } else { 240 } {
+      if whim is not :request(_) or order_for(whim, watch) is not none { break }
+      watch.advance_to(watch.now() + 1)
+    }
+
     if order_for(whim, watch) is some(order) { expect watch.order(order) == not watch.is_over() }
   }
 

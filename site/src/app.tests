@@ -15,6 +15,7 @@ test "the keys do what the guide says, and the clock waits while it is read"
   tab.press("p")
   tab.press("?")
   expect tab.has_text(css("dialog"), "Plan handovers.")
+    and tab.has_text(css("dialog"), "Request now")
   wait(2s)
   tab.click("Back to the dish")
   expect time_on(tab) == "22:07:30"

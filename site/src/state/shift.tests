@@ -60,6 +60,8 @@ test "any save either opens, or is kept and the operator is told" {
       `{"night_number":2,"now":60,"orders":[{"tick":50,"order":{"hand_over":{"pass":1,"cue":{"at":60}}}}]}`,
       false,
     ),
+    (`{"night_number":1,"now":80,"orders":[{"tick":72,"order":{"request":0}}]}`, false),
+    (`{"night_number":2,"now":60,"orders":[{"tick":50,"order":{"request":999}}]}`, false),
     (`{"night_number":2,"now":9999,"orders":[]}`, false),
     (`{"night_number":2,"no`, false),
   )

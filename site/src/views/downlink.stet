@@ -2,6 +2,7 @@
 import ../rules/pieces { Piece, describe_runs }
 import ../rules/recorder { Download }
 import ../rules/ticks
+import ../rules/watch { can_hear }
 import ../state/shift
 import ./piece_map { PieceMap, Stars }
 
@@ -46,6 +47,15 @@ pub view FileDetail(file: Download) {
       <li><i class="key-{state.name}"></i>"{file.pieces.count(state)} {state.name}"</li>
     }
   </ul>
+
+  // This takes the focus when the button goes.
+  <div class="requests" tabindex="-1">
+    <Uplink file={file}/>
+    if file.pieces.count(:missing) > 0 and not shift.is_over { <RequestButton file={file}/> }
+  </div>
+}
+
+view Uplink(file: Download) {
   <p class="uplink">
     if file.pieces.is_complete() {
       <span class="success">"Every piece is on the ground. Cleared for deletion."</span>
@@ -55,4 +65,25 @@ pub view FileDetail(file: Download) {
       "Missing pieces are requested once the whole file has been sent."
     }
   </p>
+}
+
+view RequestButton(file: Download) {
+  live obstacle: Text? = if not can_hear(file.picture.satellite, shift.tonight, shift.station) {
+    "The dish isn't serving {file.picture.satellite.title}."
+  } else if not file.pieces.needs_request() {
+    "Other pieces have to be sent first."
+  } else {
+    none
+  }
+
+  <div class="request">
+    <button
+      class="small"
+      disabled={@obstacle is not none}
+      on.click={shift.order(:request(file.picture.id))}
+    >
+      "Request now"
+    </button>
+    if @obstacle is some(words) { <small>{words}</small> }
+  </div>
 }

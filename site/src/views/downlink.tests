@@ -1,6 +1,6 @@
-import test_tabs { becomes_true, css }
+import test_tabs { BrowserTab, becomes_true, css, open_blank_tab }
 import ../drawing/darkroom { Darkroom }
-import ../operator { NoPaint, open_paused, play_for }
+import ../operator { NoPaint, open_paused, open_saved, play_for, skip_passes, time_on }
 
 with test_tabs, Darkroom = NoPaint {}
 
@@ -20,4 +20,99 @@ test "the map shows the holes, the request names them, and only then is the file
   expect becomes_true(10s, () => tab.has_text(css(".uplink"), "Cleared for deletion"))
   expect tab.texts(css(".downlink h2")) == ["Amber Shoals ★★★"]
   expect tab.texts(css(".downlink li")) == ["54 received", "0 missing", "0 requested", "0 unsent"]
+}
+
+const its_holes = "1–2, 7–11, 14, 19–20, 22, 28, 32, 34, 37, 45–46, 54"
+
+fn open_at(tick: Int, orders: Str = "") -> BrowserTab {
+  open_saved(`{"night_number":1,"now":` + "{tick}" + `,"orders":[` + orders + "]}")
+}
+
+fn newest_lines(tab: BrowserTab, count: Size) -> List<Text> {
+  tab.texts(css(".log td"))[..4 * count].chunks(4).map(cells => cells.join(" | "))
+}
+
+fn expect_her_request(tab: BrowserTab) {
+  expect time_on(tab) == "22:04:00" and not tab.is_visible("Request now")
+  expect tab.texts(css(".uplink")) == ["Repeat request at 22:04: {its_holes}"]
+  expect tab.texts(css(".downlink li")) == ["36 received", "0 missing", "18 requested", "0 unsent"]
+  expect newest_lines(tab, 2) == [
+    "22:04 | Petrel | Repeat | Amber Shoals: {its_holes}",
+    "22:04 | Petrel | Order | Amber Shoals: repeat requested by the operator",
+  ]
+}
+
+test "Request now shows at once while paused, and survives a reload" {
+  set_time_limit(120s)
+  tab = open_paused()
+  tab.click("Request now")
+  expect_her_request(tab)
+  tab.reload()
+  expect_her_request(tab)
+  play_for(tab, 2s)
+  expect newest_lines(tab, 2) == [
+    "22:04 | Petrel | Cleared | Amber Shoals: all 54 pieces",
+    "22:04 | Petrel | Repeat | Amber Shoals: 10–11, 20",
+  ]
+}
+
+test "a file that is opened can be requested by keyboard, and keeps its place" {
+  set_time_limit(120s)
+  tab = open_at(48, orders: `{"tick":48,"order":{"reorder":["petrel",0,null]}}`)
+  tab.press_in("Open Amber Shoals", "enter")
+  expect tab.is_focused("Close")
+  tab.press("shift+tab")
+  tab.press("enter")
+  expect tab.texts(css("dialog li")) == ["36 received", "0 missing", "18 requested", "0 unsent"]
+  expect tab.is_focused(css("dialog .requests"))
+  tab.click("Close")
+  expect tab.texts(css(".of-petrel .title")) == ["Mako Strait", "Windward Cays", "Amber Shoals"]
+}
+
+test "on a phone, the button can be tapped and the page doesn't move" {
+  set_time_limit(120s)
+  tab = open_blank_tab()
+  tab.add_touch_screen()
+  tab.resize(360, 740)
+  tab.store(:local, "shift", `{"night_number":1,"now":48,"orders":[]}`)
+  tab.visit("/")
+  height = tab.bounding_box(css(".downlink")).height
+  tab.tap("Request now")
+  expect_her_request(tab)
+  expect tab.bounding_box(css(".downlink")).height == height
+}
+
+test "a request counts in the forecast at once, and not in the score to beat" {
+  set_time_limit(120s)
+  tab = open_at(699)
+  expect time_on(tab) == "22:58:15" and tab.texts(css(".scores dd"))[1..] == ["48★", "48★"]
+  expect tab.texts(css(".downlink h2")) == ["Storm Juno ★★★"]
+  tab.click("Request now")
+  expect tab.texts(css(".uplink b")) == ["9, 26, 28, 33–34, 40, 44, 47, 49–50, 53"]
+  expect tab.texts(css(".scores dd"))[1..] == ["49★", "48★"]
+  expect tab.texts(css(".outlook b")) == ["36 home", "6 lost to overflow"]
+}
+
+test "the button says why it is disabled" {
+  set_time_limit(120s)
+  tab = open_paused()
+  tab.click("Jam the dish")
+  expect tab.is_disabled("Request now") and tab.is_visible("The dish isn't serving Petrel.")
+  tab.click("Free the dish")
+  expect not tab.is_disabled("Request now") and tab.texts(css(".request")) == ["Request now"]
+  tab.click("Request now")
+  play_for(tab, 1s)
+  expect tab.is_disabled("Request now") and tab.is_visible("Other pieces have to be sent first.")
+}
+
+test "a file whose satellite has set can't be requested, and after dawn it has no button" {
+  set_time_limit(120s)
+  tab = open_at(4319, orders: `{"tick":48,"order":"jam"}`)
+  tab.click("Open Amber Shoals")
+  expect tab.is_disabled(css("dialog .request button"))
+  tab.click("Close")
+  skip_passes(tab, 1)
+  tab.click("Look around")
+  tab.click("Open Amber Shoals")
+  expect tab.texts(css("dialog li"))[1] == "18 missing" and tab.count(css(".request")) == 0
 }

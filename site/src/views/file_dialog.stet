@@ -13,7 +13,8 @@ pub view FileDialog() {
     <dialog.Dialog aria-label={file.picture.title} on.close={close()}>
       <div class="panel">
         <FileDetail file={file}/>
-        <button on.click={close()}>"Close"</button>
+        // The focus starts here, so that a key that is still held down requests nothing.
+        <button autofocus on.click={close()}>"Close"</button>
       </div>
     </dialog.Dialog>
   }

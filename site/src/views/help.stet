@@ -31,6 +31,11 @@ pub view Help() {
         "Pieces go missing near the horizon and in rain. The station requests them again, once a minute."
       </li>
       <li>
+        <b>"Ask sooner. "</b>
+        "Request now, in a file's panel, asks for its red pieces at once. The dish has to be serving "
+        "its satellite, and the file must have nothing else left to send."
+      </li>
+      <li>
         <b>"Jam the dish "</b>
         "to see a satellite talk to nobody, and then see the hole get mended."
       </li>

@@ -61,6 +61,8 @@ view Uplink(file: Download) {
       <span class="success">"Every piece is on the ground. Cleared for deletion."</span>
     } else if shift.station.latest_request(file.picture.id) is some((tick, runs)) {
       "Repeat request at {ticks.clock(tick)}: " <b>{describe_runs(runs)}</b>
+    } else if file.pieces.count(:unsent) == 0 {
+      "These pieces haven't been requested yet."
     } else {
       "Missing pieces are requested once the whole file has been sent."
     }

@@ -42,9 +42,19 @@ fn expect_her_request(tab: BrowserTab) {
   ]
 }
 
+test "before its first request, a file says what it is waiting for" {
+  set_time_limit(120s)
+  tab = open_at(53)
+  expect tab.texts(css(".uplink")) == ["These pieces haven't been requested yet."]
+  tab.click("Open Mako Strait")
+  expect tab.texts(css("dialog .uplink"))
+    == ["Missing pieces are requested once the whole file has been sent."]
+}
+
 test "Request now shows at once while paused, and survives a reload" {
   set_time_limit(120s)
   tab = open_paused()
+  expect tab.texts(css(".uplink")) == ["These pieces haven't been requested yet."]
   tab.click("Request now")
   expect_her_request(tab)
   tab.reload()

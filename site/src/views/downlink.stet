@@ -5,6 +5,7 @@ import ../rules/ticks
 import ../rules/watch { can_hear }
 import ../state/shift
 import ./piece_map { PieceMap, Stars }
+import ./runs { Runs }
 
 const ticks_to_admire = 8
 
@@ -60,7 +61,7 @@ view Uplink(file: Download) {
     if file.pieces.is_complete() {
       <span class="success">"Every piece is on the ground. Cleared for deletion."</span>
     } else if shift.station.latest_request(file.picture.id) is some((tick, runs)) {
-      "Repeat request at {ticks.clock(tick)}: " <b>{describe_runs(runs)}</b>
+      "Repeat request at {ticks.clock(tick)}: " <b><Runs text={describe_runs(runs)}/></b>
     } else if file.pieces.count(:unsent) == 0 {
       "These pieces haven't been requested yet."
     } else {

@@ -2,6 +2,7 @@
 import extra/data_table { Query, column }
 import ../rules/logbook
 import ../state/shift
+import ./runs { Runs }
 
 var query = Query { page_size: 10 }
 
@@ -22,7 +23,9 @@ pub view StationLog() {
   <section class="panel log" aria-label="Station log">
     <h2>"Station log"</h2>
     <data_table.Toolbar table={@table}/>
-    <data_table.Table table={@table} label="Log" cards={false}/>
+    <data_table.Table table={@table} label="Log" cards={false}>
+      view cell(line, field) { <Runs text={@table.cell_text(line, field)}/> }
+    </data_table.Table>
     <data_table.Footer table={@table}/>
   </section>
 }

@@ -6,6 +6,7 @@ import ../rules/fleet { Satellite }
 import ../rules/night { last_night }
 import ../rules/tally { Tally }
 import ../state/shift
+import ./gain { figure }
 import ./nights
 
 data Result { satellite: Text, home: Int, lost: Int, on_board: Int, score: Int }
@@ -28,7 +29,7 @@ pub view DawnReport() {
   if @is_open {
     <Dialog aria-label="Shift report" on.close={@is_open = false}>
       <h2>"Night {shift.tonight.number} is over"</h2>
-      <p class="final-score">"{shift.so_far.score}★"</p>
+      <p class="final-score">"{figure(shift.so_far.score)}★"</p>
       <p class="verdict">{verdict(shift.so_far.score - shift.on_autopilot.score)}</p>
       <Results/>
       <footer>
@@ -56,5 +57,9 @@ view Results() {
   ]
   live table = data_table.table(Satellite.all.map(result_of), row => row.satellite, @columns)
 
-  <data_table.Table table={@table} label="Pictures by satellite" cards={false}/>
+  <data_table.Table table={@table} label="Pictures by satellite" cards={false}>
+    view cell(row, field) {
+      if field == "score" { "{figure(row.score)}" } else { "{@table.cell_text(row, field)}" }
+    }
+  </data_table.Table>
 }

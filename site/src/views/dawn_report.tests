@@ -21,6 +21,15 @@ test "the report adds up to the night's totals, and leads to the next night" {
   expect tab.is_visible("Night 2") and time_on(tab) == "22:04:00" and tab.count(css("dialog")) == 0
 }
 
+test "scores below zero have a minus sign, and still sort as numbers" {
+  set_time_limit(120s)
+  tab = open_saved(`{"night_number":1,"now":4320,"orders":[{"tick":48,"order":"jam"}]}`)
+  expect tab.texts(css(".final-score")) == ["−48★"]
+  expect tab.texts(css(".scores dd")) == ["−48★", "−48★", "48★"]
+  tab.click(css("dialog th button", text: "Stars"))
+  expect tab.texts(css("dialog tbody tr > :last-child")) == ["−13", "−9", "−9", "−9", "−8"]
+}
+
 test "once no order can be given, the panels offer only to open files" {
   set_time_limit(120s)
   tab = open_saved(`{"night_number":1,"now":4320,"orders":[{"tick":4000,"order":"jam"}]}`)

@@ -1,5 +1,6 @@
 // The clock, its controls and the score.
 import icons { Icon }
+import ./gain { figure }
 import ./nights { NightMenu }
 import ../rules/ticks
 import ../state/commands
@@ -68,14 +69,14 @@ view Scores() {
       tabindex="0"
       data-tip="The stars of the pictures that are home, less those of the ones that were lost"
     >
-      <dt>"Score"</dt><dd>"{shift.so_far.score}★"</dd>
+      <dt>"Score"</dt><dd>"{figure(shift.so_far.score)}★"</dd>
     </div>
     <div tabindex="0" data-tip="Your score at 04:00, if you change nothing more">
       <dt>"Forecast"</dt>
-      <dd class.success={@lead > 0} class.danger={@lead < 0}>"{shift.expected.score}★"</dd>
+      <dd class.success={@lead > 0} class.danger={@lead < 0}>"{figure(shift.expected.score)}★"</dd>
     </div>
     <div tabindex="0" data-tip="What the station would score tonight on autopilot">
-      <dt>"To beat"</dt><dd>"{shift.on_autopilot.score}★"</dd>
+      <dt>"To beat"</dt><dd>"{figure(shift.on_autopilot.score)}★"</dd>
     </div>
   </dl>
 }

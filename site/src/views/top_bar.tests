@@ -31,3 +31,9 @@ test "skipping goes to each rise in turn, and ends at dawn with the score that w
   expect time_on(tab) == "04:00:00" and tab.is_disabled("Play")
   expect tab.texts(css(".scores dd")) == ["48★", "48★", "48★"]
 }
+
+test "a forecast below zero has a minus sign" {
+  tab = open_paused()
+  tab.click("Jam the dish")
+  expect tab.texts(css(".scores dd")) == ["0★", "−48★", "48★"]
+}

@@ -28,7 +28,6 @@ pub view DishPanel() {
 
   <section class="panel dish-panel" aria-label="Dish">
     <div class="scene">
-      <Sky/>
       <header>
         <h2 class.danger={@is_jammed}>{@status}</h2>
         <button
@@ -41,6 +40,7 @@ pub view DishPanel() {
           if @is_jammed { "Free the dish" } else { "Jam the dish" }
         </button>
       </header>
+      <div class="view"><Sky/></div>
     </div>
     <Instruments/>
   </section>

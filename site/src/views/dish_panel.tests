@@ -1,6 +1,10 @@
+import json
 import test_tabs { css }
 import ../drawing/darkroom { Darkroom }
-import ../operator { NoPaint, open_paused, play_for, skip_passes, time_on }
+import ../drawing/space { Bearing }
+import ../operator { NoPaint, open_paused, open_saved, play_for, skip_passes, time_on }
+import ../rules/night { Night, handover }
+import ../rules/progress { Progress }
 
 with test_tabs, Darkroom = NoPaint {}
 
@@ -68,4 +72,36 @@ test "the dish is drawn pointing along the beam" {
   (x, y) =
     (tab.attribute(feed, "cx")?.to_float() else 0.0, tab.attribute(feed, "cy")?.to_float() else 0.0)
   expect x > 320.0 and ((y - 286.0) / (x - 320.0)).is_near((171.9 - 286.0) / (568.5 - 320.0), 0.001)
+}
+
+// Returns the moment, in the first 30 nights, at which a satellite is drawn highest.
+fn highest_moment() -> (Int, Int) {
+  var best = (1, handover), top = 1000.0
+  for number in 1..=30 {
+    for pass in Night(number).passes {
+      for place, aim in pass.track {
+        y = Bearing.of(aim).on_screen().y
+        if y < top and pass.rises + place >= handover {
+          (best, top) = ((number, pass.rises + place + 1), y)
+        }
+      }
+    }
+  }
+
+  best
+}
+
+test "satellites' labels stay below the heading and its button" {
+  set_time_limit(120s)
+  (night_number, now) = each((1, 150), highest_moment())
+  tab = open_saved(json.encode(Progress { night_number, now }))
+  labels = tab.texts(css(".spacecraft text"))
+  expect not labels.is_empty()
+  for width in [320, 390, 820, 1100, 1440, 1920] {
+    tab.resize(width, 900)
+    heading = tab.bounding_box(css(".dish-panel header"))
+    for label in labels {
+      expect tab.bounding_box(css(".spacecraft text", text: label)).y >= heading.y + heading.height
+    }
+  }
 }

@@ -1,4 +1,4 @@
-.sky { position: absolute; inset: 0; width: 100%; height: 100%; }
+.sky { position: absolute; inset: 0; width: 100%; height: 100%; overflow: visible; }
 
 .track { fill: none; stroke: var(--own); stroke-width: 1.2; stroke-dasharray: 2 4; opacity: 0.7; }
 .halo { fill: var(--own); opacity: 0.14; }

@@ -12,9 +12,10 @@ pub view Sky() {
   live near =
     shift.tonight.passes.filter(pass => pass.rises - lead_ticks <= shift.last_tick < pass.sets())
 
+  // The box has room for a label at the very top of the dome.
   <svg
     class="sky"
-    viewBox="20 -8 600 372"
+    viewBox="20 -22 600 372"
     role="img"
     aria-label="The dish, and the satellites above it"
   >

@@ -105,12 +105,15 @@ before the one that she named, or last. The rest keep their order, as they do wh
 or cleared. Each piece that is sent is from the first file that has one to send. Turning a drag or a
 click into an order is only tested.
 
-**Repeat requests name exactly the missing pieces** (pieces, recorder, station). Each request in the
-journal names every piece of its file that wasn't on the ground and no other, and those are the pieces
-that are marked to be sent again. Requests go up only to the satellite that is being served, when the
-contact begins and every 60 seconds after that, and then each file that has holes and nothing left to
-send gets one. A file's panel is handed its latest. That no request is written twice, and putting a
-request into words, are only tested.
+**Repeat requests name exactly the missing pieces** (pieces, recorder, station, watch). Each request in
+the journal names every piece of its file that wasn't on the ground and no other, and those are the
+pieces that are marked to be sent again. Requests go up only to the satellite that is being served. The
+automatic ones go when the contact begins and every 60 seconds after that, whatever she has asked for,
+and then each file that has holes and nothing left to send gets one. A Request now that is accepted
+writes her order and then one request for that file, at once. It moves no file and changes no other,
+and is never accepted while the dish is jammed or once the satellite has set. A file's panel is handed
+its latest request. When the button is enabled, that no request is written twice, and putting a request
+into words, are only tested.
 
 **No picture goes astray** (station, recorder, journal). Each of the night's pictures is handed to its
 own satellite's recorder, once, on the tick that it is taken. From then on it is on board, cleared or
@@ -137,7 +140,8 @@ time "without the dish" is only tested.
 that shift had. Its orders are in time order and inside the shift, and none names a pass that isn't
 there or another satellite's picture. No handover in it is for a time that has come, or at which its
 pass isn't up. The rest of the rule for orders, writing a save as text and reading it back, which save
-a tab opens, and that saves from before handovers keep their history and score, are only tested.
+a tab opens, and that saves from before handovers or Request now keep their history and score, are
+only tested.
 
 The score is only tested too, as are the few lines in state/ that hand the watch to the forecast and
 the views, and all that the page shows. The page tests read back its figures, lists and charts. How

@@ -17,8 +17,8 @@ that must always hold, so the rule is kept, and the button is disabled and says 
 allowed later without harming a save, but couldn't then be taken back.
 
 - **Should a request reach a satellite that the dish isn't serving?** It doesn't, since the one dish
-  serves one satellite at a time, and none while it is jammed or turning. The file is requested
-  automatically when its next contact begins.
+  serves one satellite at a time, and none while it is jammed or turning. The automatic requests
+  start again with its next contact.
 - **Should she be able to ask while some of the file is still unsent or requested?** She can't, since a
   request names every piece that isn't on the ground, and the red ones would be only some of those.
 

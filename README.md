@@ -71,81 +71,95 @@ The brief left these open, so they are this page's choices.
 
 ## The rules, and what is proved
 
-The rules are in site/src/rules, which has no vars or views. The page keeps its whole shift in one
-`Watch`, and what follows is proved of the station in it, for every night and any orders. The proofs
-cover calls that return, and don't say that nothing panics.
+The rules are in site/src/rules. The proofs are about the simulated station, on every night and after
+any orders. Its time moves in steps of 5 seconds, and it writes what happens in a journal, from which
+the log is made.
+
+Three gaps apply to every rule below.
+
+- **All that the page shows is only tested.** That includes the score, the stars on each button, the
+  log's words and the charts. How the pictures and the scenery look was judged by eye.
+- **That her orders are accepted is only tested,** as is turning a click or a drag into an order. The
+  proofs say what an accepted order does, and rule out some bad ones. They would still hold if a good
+  one were refused, on the page or in a save.
+- **The proofs don't rule out a crash or a hang.**
 
 **The dish serves one satellite at a time, with turning time between them** (dish, aim, station).
-Any two contacts are at least 20 seconds apart, and far enough apart to turn from one to the other at
-2° a second on each axis. The dish never moves faster than that, and stays still from an order to jam
-it until an order to free it. When it is free it goes to the pass that the plan picks, which is the
-one that was given or handed over last for as long as that is up. It serves a satellite only while it
-points at that satellite's place on its track, and on each tick no other satellite gains a piece on
-the ground. That the tracks are true orbits, that the dish does get there and lock on, and the plan's
-other choices are only tested.
 
-**A handover happens once, at its moment** (handovers, station, watch). A pass has one waiting at most.
-It waits until it is canceled or replaced, or until the first step on which it is due or lapses, and no
-longer. That step writes it in the journal, jammed or not. Those that happen change the plan just as
-Gives would, in the order planned, and move no dish or file by themselves. A pass's list has just the
-choices that are possible, and the best is the first that gains most, if any gains. That the whole
-night then ends as it would with Gives pressed by hand is only tested, against a plain model on
-generated nights and orders. So are the order of the list, the time in a pass's row, and "Has
-priority".
+- Proved: any two contacts are at least 20 seconds apart, and far enough apart to turn from one to the
+  other at 2° a second on each axis. The dish never moves faster than that, and stays still while it is
+  jammed. When free, it is assigned to the pass that was given or handed over last, for as long as that
+  is up. It serves a satellite only while it points at it, and no piece arrives from any other.
+- Only tested: that the dish does get there and lock on, which pass it picks at other times, and that
+  the tracks are true orbits.
+
+**A handover happens once, at its moment** (handovers, station, watch).
+
+- Proved: a pass has one waiting at most. Unless it is canceled or replaced, it happens or lapses on the
+  first step that it should, and is written in the journal, even during a jam. Those that happen change
+  which pass has priority just as Gives would, in the order planned. A pass's list has just the choices
+  that are possible. Given their gains, the best is the first that gains most, if any gains.
+- Only tested: that the whole night ends as it would with Gives pressed by hand, the order of the list,
+  the time in a pass's row, and "Has priority".
 
 **A file is cleared only after every piece is on the ground** (recorder, pieces, station, night).
-Every cleared file has all its pieces. Sending changes one piece of one file, which counts as received
-just when the dish is serving its satellite and the signal, at that height and in that rain, is above
-the noise. A satellite sends only while it is up. Height never hurts the signal, and rain never helps
-it. The figures for signal and rain, that two pieces are sent on each tick, and that a whole file is
-cleared at once, are only tested.
 
-**Files come down in the operator's order** (recorder, station). A file that she moves lands just
-before the one that she named, or last. The rest keep their order, as they do when a file is recorded
-or cleared. Each piece that is sent is from the first file that has one to send. Turning a drag or a
-click into an order is only tested.
+- Proved: every cleared file has all its pieces. A piece that is sent is received just when the dish is
+  serving its satellite and the signal is above the noise. A satellite sends only while it is up. Height
+  never hurts the signal, and rain never helps it.
+- Only tested: the figures for signal and rain, that two pieces are sent on each step, and that a file
+  is cleared as soon as it is whole.
 
-**Repeat requests name exactly the missing pieces** (pieces, recorder, station, watch). Each request in
-the journal names every piece of its file that wasn't on the ground and no other, and those are the
-pieces that are marked to be sent again. Requests go up only to the satellite that is being served. The
-automatic ones go when the contact begins and every 60 seconds after that, whatever she has asked for,
-and then each file that has holes and nothing left to send gets one. A Request now that is accepted
-writes her order and then one request for that file, at once. It moves no file and changes no other,
-and is never accepted while the dish is jammed or once the satellite has set. A file's panel is handed
-its latest request. When the button is enabled, that no request is written twice, and putting a request
-into words, are only tested.
+**Files come down in the operator's order** (recorder, station).
 
-**No picture goes astray** (station, recorder, journal). Each of the night's pictures is handed to its
-own satellite's recorder, once, on the tick that it is taken. From then on it is on board, cleared or
-lost, and just one of those. It is lost just when it doesn't fit, and no recorder holds more than its
-satellite's capacity. This relies on the night's pictures being in time order, which is checked as
-each night is made.
+- Proved: a file that she moves lands just before the one that she named, or last. The rest keep their
+  order, as they do when a file is recorded or cleared. Each piece that is sent is from the first file
+  that has one to send.
 
-**The journal agrees with the recorders** (journal, station). Its Recorded, Overflow and Cleared
-entries are just the pictures that each recorder kept, lost and cleared, in order, and so are the
-lists that the gallery and the alarm are handed. Each entry has the tick that it was written on, and
-none is changed later. The log's words and the timeline's lines are only tested.
+**Repeat requests name exactly the missing pieces** (pieces, recorder, station, watch).
 
-**The forecast is exact until the next order** (watch, history, forecast). If no more orders are
-given, the station at 04:00 is the one that was forecast, down to its journal and its dish's record.
-A choice's figure is that same forecast with one more order, so it is exact. So is a Give's, once its
-pass is within two minutes and lacks priority even without the waiting handovers. Any other Give
-supposes that the order is put off, though never past a handover. The plan is proved to pick the same
-passes meanwhile. A Cancel supposes that it is put off until just before its handover ends. That
-putting either off leaves the night's end the same is only tested, on generated nights and orders. A
-recorder's card is handed the first of the forecast's lost pictures that is still to be taken. Its
-time "without the dish" is only tested.
+- Proved: each request names every piece of its file that isn't on the ground and no other, and just
+  those are marked to be sent again. Requests go only to the satellite that is being served.
+- Proved of automatic requests: they go when a contact begins and every 60 seconds after that, whatever
+  she has asked for. Each of that satellite's files that has holes and nothing left to send gets one.
+- Proved of Request now: an accepted press writes her order and then one request for that file, at once.
+  It moves no file and changes no other. It is refused while the dish is jammed, or once the satellite
+  has set.
+- Only tested: that no request is written twice, and putting a request into words.
 
-**A save opens just when a shift could have made it** (watch), and it opens with the same station as
-that shift had. Its orders are in time order and inside the shift, and none names a pass that isn't
-there or another satellite's picture. No handover in it is for a time that has come, or at which its
-pass isn't up. The rest of the rule for orders, writing a save as text and reading it back, which save
-a tab opens, and that saves from before handovers or Request now keep their history and score, are
-only tested.
+**No picture goes astray** (station, recorder, journal).
 
-The score is only tested too, as are the few lines in state/ that hand the watch to the forecast and
-the views, and all that the page shows. The page tests read back its figures, lists and charts. How
-the pictures and the scenery look was judged by eye.
+- Proved: each picture goes to its own satellite's recorder, once, when it is taken. From then on it is
+  on board, cleared or lost, and just one of those. It is lost just when it doesn't fit, and no recorder
+  holds more than its capacity.
+- This relies on the night's pictures being in time order, which is checked as each night is made.
+
+**The journal agrees with the recorders** (journal, station).
+
+- Proved: its Recorded, Overflow and Cleared entries are just the pictures that each recorder kept, lost
+  and cleared, in that recorder's order. So are the lists behind the gallery and the overflow alarm. Each
+  entry has the time at which it was written, and none is changed later.
+
+**The forecast is exact until the next order** (watch, history, forecast).
+
+- Proved: if no more orders are given, the station at 04:00 is just the one that was forecast, with the
+  same pictures home and lost. A recorder's next overflow is the first that is still to come in that
+  forecast.
+- Only tested: that the stars on a Give, a handover choice or a Cancel are what pressing it would gain
+  or cost, and a recorder's time "without the dish". To save work, the stars on a Give or a Cancel may
+  be worked out as if it were pressed later. It isn't proved that the night then ends the same, or that
+  such a Give stays ahead of a waiting handover.
+
+**A save opens just when a shift could have made it** (watch).
+
+- Proved: a save's orders are held to the same rule as orders on the page, and it opens with the same
+  station as its shift had. Its orders are in time order and inside the shift. None names a pass that
+  isn't there, or moves another satellite's picture. None plans a handover for a time that had already
+  come, or at which its pass isn't up.
+- Only tested: the rest of the rule for orders, writing a save as text and reading it back, which save
+  a tab opens, and that saves from older pages keep their history and score.
+
+To check the proofs and run the tests:
 
     stet prove --thorough
     stet test --thorough --scripts

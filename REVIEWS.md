@@ -55,3 +55,55 @@ You have already chosen to keep these. They were tried again, and can still cost
 - While the dish is jammed every Give says +0★, though it may gain or cost stars once the dish is freed.
 - The clock runs while a file is open, and P does nothing there. So to pause for that file's Request
   now, she has to close it first.
+
+## 2027-01-08, a second look, at b16d10c
+
+Three small bugs, all of layout on a small screen. No wrong figure, lost shift or crash was found.
+The code hasn't changed since the review above, so its two bugs are still open.
+
+**What was tried,** on the released page in Chromium, where that review hadn't looked:
+
+- 12 nights were played a step at a time, with random Gives, handovers and moves. What the Passes panel
+  foretold came true: 204 "gets" times, 99 of "Has priority", 85 times for a handover to happen or lapse,
+  and the signal chart at every step of contact. The dawn report agreed with the timeline, the gallery
+  and the queues. At 60 pauses, the panels' words, charts and pictures were the same after a reload.
+- The log's search, with odd text, and its filter, on a running clock and into the next night. The
+  overflow alarms added up to the pictures lost on three nights.
+- Reordering by touch and by keyboard, with a skip or a new night in mid-move. Slow clicks on a running
+  clock. Screens from 320 px wide, phones on their side, and high-contrast colors.
+- Blocked storage, full storage, Back, and a restart of the browser. Over 31 nights in one tab, the heap
+  went from 14 to 16 MB. With the processor slowed six times, a list of handovers opened in 0.7 s.
+
+Phones and touch were emulated. No other browser was tried, nor a screen reader.
+
+### Bugs
+
+1. **On a short screen, the dawn report opens scrolled past the result.**
+   - Input: on a phone on its side (844 × 390), play night 1 to 04:00.
+   - Right answer: it opens on "Night 1 is over", the 48★ and the verdict, which are what it is for.
+   - What it did: it opened at its foot, on five rows of numbers with no column headings, and the
+     buttons. She has to scroll up to learn how she did. Upright at 375 × 553, the title and the score
+     are hidden too. It is right at 360 × 640.
+2. **At 320 px wide, the clock loses its first digit.**
+   - Input: on a touch screen of 320 × 568, look at night 1, paused at 22:04:00.
+   - Right answer: "22:04:00", since passes, handovers and overflows are all given by the clock.
+   - What it did: it read "2:04:00", which looks like another hour of the same shift. The bar can't be
+     scrolled, and its 10× button is cut off too. It fits at 360 px.
+3. **At 320 px wide, planning a handover pushes every figure out of its list.**
+   - Input: on that screen and at that time, tap Floe's Hand over, choose "When Petrel is empty", and tap
+     Hand over again.
+   - Right answer: each choice shows its stars, as it did the first time. README.md says that "each
+     choice says what it would gain or cost".
+   - What it did: each showed only "+", until the list was scrolled sideways. They show at 360 px.
+
+### For the owner to decide
+
+- **A finger can't read the timeline's overflow marks.** Neither a tap nor a long press shows the
+  "03:13: no room for Point Verity" that a mouse gets. A recorder's card names only its next overflow, so
+  on a phone she can't see which pictures the later ones will lose.
+- **"Send first" drops the keyboard's focus.** On night 1 at 22:04:00, press Enter on Windward Cays'
+  arrow. The file moves and nothing has the focus. The next Tab goes to Squall's queue, past Petrel's.
+- **An open file also starts at its foot on a short screen.** At 667 × 375, the title of Amber Shoals and
+  the top half of its map are out of view. That does put Request now in reach.
+- **The log's filter outlasts its night.** Filter by Overflow and start the next night, and the log says
+  "No results". It does offer to clear the filter.

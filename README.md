@@ -10,18 +10,6 @@ is overhead. Get their pictures home before their recorders fill.
 The page is written in Stet and has no server. Stet's pages are experimental, and this one has been
 tried only in Chromium.
 
-## Questions for the owner
-
-The ticket gives Request now to any file with missing pieces. In two cases a press would break a rule
-that must always hold, so the rule is kept, and the button is disabled and says why. Either could be
-allowed later without harming a save, but couldn't then be taken back.
-
-- **Should a request reach a satellite that the dish isn't serving?** It doesn't, since the one dish
-  serves one satellite at a time, and none while it is jammed or turning. The automatic requests
-  start again with its next contact.
-- **Should she be able to ask while some of the file is still unsent or requested?** She can't, since a
-  request names every piece that isn't on the ground, and the red ones would be only some of those.
-
 ## Using it
 
 The station runs by itself, and stays with whichever satellite rose first. A picture that gets home
@@ -35,8 +23,9 @@ autopilot by 04:00.
   one waiting handover at most, which lapses if either satellite sets while it waits.
 - **Reorder downloads** by dragging a file, or with its arrow. Click a file to see its pieces.
 - **Request now**, in a file's panel, sends a repeat request for its red pieces at once, even while
-  paused. The dish has to be serving its satellite, and the file must have nothing left to send. The
-  file keeps its place in the queue, and the automatic requests keep their times.
+  paused. A request reaches only the satellite that the dish is serving, and can't be made while any
+  of the file is unsent or requested. At those times the button is disabled, and says why. The file
+  keeps its place in the queue, and the automatic requests keep their times.
 - **Jam the dish.** The satellite goes on sending, and the hole has to be requested afterward.
 - <kbd>P</kbd> pauses, <kbd>N</kbd> skips to the next pass, <kbd>J</kbd> jams and <kbd>?</kbd> opens
   the guide. The clock hurries while the sky is empty, and waits while the guide or a list of handovers

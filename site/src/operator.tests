@@ -1,6 +1,6 @@
 // Steps that the page tests share.
 import browser
-import test_tabs { BrowserTab, css, open_blank_tab, open_tab, role, wait }
+import test_tabs { BrowserTab, becomes_true, css, open_blank_tab, open_tab, role, wait }
 import ./drawing/darkroom { Darkroom }
 import ./rules/fleet { Satellite }
 
@@ -38,6 +38,13 @@ pub fn play_for(tab: BrowserTab, time: Duration) {
   wait(time)
   tab.click("Pause")
 }
+
+// At the lowest speed, it takes over six frames a second for the clock to show every tick.
+pub fn wait_until(tab: BrowserTab, time: Str) {
+  expect becomes_true(10s, () => time_on(tab) == time)
+}
+
+pub fn tips_on(tab: BrowserTab) -> List<Text> { tab.texts(css(".floating-panel")) }
 
 // The simulated browser has no pixels, so most tests leave the canvases blank.
 pub data NoPaint {}

@@ -1,6 +1,8 @@
 import test_tabs { BrowserTab, css }
 import ../drawing/darkroom { Darkroom }
-import ../operator { NoPaint, hand_over, open_paused, open_saved, play_for, skip_passes, time_on }
+import ../operator {
+  NoPaint, hand_over, open_paused, open_saved, play_for, skip_passes, time_on, tips_on, wait_until,
+}
 
 with test_tabs, Darkroom = NoPaint {}
 
@@ -68,6 +70,39 @@ test "a button's tip says how many pictures will be lost after it is pressed" {
   tab.click(css(".pass.of-ember .give"))
   lost = tab.count(css(".overflow"))
   expect lost != 7 and tip == "Pictures lost by dawn: {lost} if you do, 7 if you don't"
+}
+
+fn expect_give_to_floe(tab: BrowserTab, stars: Str, lost: Int) {
+  expect tab.texts(css(".of-floe .give")) == ["Give to Floe {stars}"]
+  expect tips_on(tab) == ["Pictures lost by dawn: {lost} if you do, 7 if you don't"]
+}
+
+test "a Give's tip keeps up with the clock while the button has the focus" {
+  set_time_limit(120s)
+  tab = open_saved(`{"night_number":1,"now":95,"orders":[]}`)
+  tab.set_frame_rate(12)
+  tab.click("Play")
+  wait_until(tab, "22:08:00")
+  tab.focus("Hand over to Floe")
+  tab.press("shift+tab")
+  for (time, stars, lost) in [
+    ("22:08:00", "+4★", 6), ("22:08:10", "+1★", 7), ("22:08:25", "+4★", 6), ("22:09:40", "+0★", 7),
+  ] {
+    wait_until(tab, time)
+    expect_give_to_floe(tab, stars, lost)
+  }
+}
+
+test "a Give's tip keeps up with the clock while the mouse rests on the button" {
+  set_time_limit(120s)
+  tab = open_saved(`{"night_number":1,"now":80,"orders":[]}`)
+  tab.set_frame_rate(12)
+  tab.click("Play")
+  tab.hover(css(".of-floe .give"))
+  wait_until(tab, "22:07:00")
+  expect_give_to_floe(tab, "+1★", 7)
+  wait_until(tab, "22:08:25")
+  expect_give_to_floe(tab, "+4★", 6)
 }
 
 test "on another night, after other orders, a pass given far ahead scores what its button said" {

@@ -54,6 +54,27 @@ test "whatever has a tooltip can be reached with Tab" with Darkroom = NoPaint {}
   expect tab.count(css("[data-tip]:not(button):not([tabindex='0'])")) == 0
 }
 
+// A `data-tip` is read just once, as its tooltip opens, so one that changed would go stale.
+test "no tooltip's words change as the night goes by" with Darkroom = NoPaint {} {
+  set_time_limit(240s)
+  tab = open_paused()
+  var changed = "[data-tip]"
+  tab.focus("Play")
+  for _ in 0..40 {
+    if tab.attribute(css(":focus"), "data-tip") is some(words) {
+      changed += `:not([data-tip="` + words + `"])`
+    }
+
+    tab.press("tab")
+  }
+
+  expect tab.count(css(changed)) == 0
+  for _ in 0..19 {
+    skip_passes(tab, 1)
+    expect tab.count(css(changed)) == 0
+  }
+}
+
 test "an overflow is announced once, when the time that was predicted has come"
     with Darkroom = NoPaint {} {
   set_time_limit(120s)

@@ -1,8 +1,12 @@
+import json
 import test_tabs { BrowserTab, css }
 import ../drawing/darkroom { Darkroom }
 import ../operator {
   NoPaint, hand_over, open_paused, open_saved, play_for, skip_passes, time_on, tips_on, wait_until,
 }
+import ../rules/night
+import ../rules/tally { Tally }
+import ../rules/watch { Watch }
 
 with test_tabs, Darkroom = NoPaint {}
 
@@ -103,6 +107,44 @@ test "a Give's tip keeps up with the clock while the mouse rests on the button" 
   expect_give_to_floe(tab, "+1★", 7)
   wait_until(tab, "22:08:25")
   expect_give_to_floe(tab, "+4★", 6)
+}
+
+fn played_out(take watch: Watch) -> Tally {
+  watch.advance_to(night.dawn)
+  Tally.of(watch.station.recorders)
+}
+
+test "on every tick, a Give's stars and tip are what pressing it then would come to" (
+  number: u8,
+  late: u8,
+  is_by_mouse: Bool,
+) {
+  set_time_limit(240s)
+  var watch = Watch(1 + Int(number))
+  pass = watch.night.passes[1]
+  watch.advance_to(pass.rises + late % 24)
+  tab = open_saved(json.encode(watch.progress()))
+  tab.set_frame_rate(12)
+  tab.click("Play")
+  give = css(".of-{pass.satellite.name} .give")
+  if is_by_mouse {
+    tab.hover(give)
+  } else {
+    tab.focus("Hand over to {pass.satellite.title}")
+    tab.press("shift+tab")
+  }
+
+  if_not = played_out(watch)
+  for tick in watch.now() + 3..min(watch.now() + 15, watch.night.passes[0].sets()) {
+    wait_until(tab, ticks.to_the_second(tick))
+    watch.advance_to(tick)
+    var given = copy watch
+    expect given.order(:give(pass.id))
+    if_so = played_out(given)
+    expect stars_in(tab, ".of-{pass.satellite.name} .give b") == if_so.score - if_not.score
+    expect tips_on(tab)
+      == ["Pictures lost by dawn: {if_so.lost} if you do, {if_not.lost} if you don't"]
+  }
 }
 
 test "on another night, after other orders, a pass given far ahead scores what its button said" {

@@ -17,7 +17,8 @@ adds its stars to the score, and one that finds its recorder full takes them awa
 autopilot by 04:00.
 
 - **Give a pass** to another satellite, in advance or halfway through. The button says what that
-  would gain or cost. Click the timeline to plan later passes.
+  would gain or cost, and its tip says how many pictures would be lost by dawn. Both follow the clock.
+  Click the timeline to plan later passes.
 - **Hand over** to a pass later: at a whole minute, or when another satellite's recorder is empty. It
   then acts as Give would. Each choice says what it would gain or cost, and so does Cancel. A pass has
   one waiting handover at most, which lapses if either satellite sets while it waits.
@@ -165,3 +166,4 @@ shortcuts. It leaves out tabs and panes, since an operator watches all the panel
 have to stack on a phone. It leaves out zoomable, since the timeline has a close-up of its own and the
 pictures have no more detail to show. The list of handovers is a dialog and not a menu, since the
 clock and the shortcuts have to wait while it is open, and a menu with a button doesn't say when it is.
+A Give's tip is a hover card, since a tooltip keeps the words that it opened with.

@@ -9,6 +9,11 @@ small { font-size: 0.78rem; color: var(--muted-foreground); }
 .orders { grid-area: 1 / 2; display: flex; flex-wrap: wrap; justify-content: end; align-items: center; gap: 0.25rem 0.4rem; }
 .pass > svg { grid-column: 1 / -1; width: 100%; height: 100%; contain: size; border-radius: 0.3rem; background: var(--background); }
 
+/* A Give's card is dressed as a tooltip, and hangs from the whole of its button. */
+.orders :global(span:has(> button)) { display: flex; }
+:global(.losses) { --popover-width: max-content; }
+:global(.losses > *) { padding: 0.25rem 0.5rem; border: 0; border-radius: 0.4rem; background: var(--foreground); color: var(--background); font-size: 0.8rem; }
+
 .waiting { grid-column: 1 / -1; display: flex; justify-content: space-between; align-items: center; gap: 0.5rem; font-size: 0.85rem; line-height: 1.25; }
 .waiting small { display: block; }
 .waiting .lapsing { color: var(--missing); }

@@ -1,5 +1,7 @@
 // A close-up of the passes that compete for the dish, where the operator chooses among them.
 import icons { Icon }
+import widgets/floating { Placement }
+import widgets/tooltips { HoverCard }
 import ../rules/aim { degree }
 import ../rules/forecast
 import ../rules/handovers { Ending }
@@ -117,15 +119,19 @@ view GiveButton(pass: Pass) {
   live takes_effect =
     shift.station.plan.takes_effect(shift.tonight.passes, pass.id, shift.now, shift.endings_ahead)
   live outcome = shift.what_if(TimedOrder { tick: @takes_effect, order: :give(pass.id) })
+  live losses =
+    "Pictures lost by dawn: {@outcome.lost} if you do, {shift.expected.lost} if you don't"
 
-  <button
-    class="small give"
-    data-tip="Pictures lost by dawn: {@outcome.lost} if you do, {shift.expected.lost} if you don't"
-    on.click={shift.order(:give(pass.id))}
-  >
-    "Give to {pass.satellite.title} "
-    <Gain stars={@outcome.score - shift.expected.score}/>
-  </button>
+  // A tooltip would keep the figures that it opened with, while a card follows the clock.
+  <HoverCard placement={Placement { align: :center }} popup_class="losses" delay={300ms}>
+    view label() {
+      <button class="small give" aria-description={@losses} on.click={shift.order(:give(pass.id))}>
+        "Give to {pass.satellite.title} "
+        <Gain stars={@outcome.score - shift.expected.score}/>
+      </button>
+    }
+    {@losses}
+  </HoverCard>
 }
 
 // The chart's units are ticks across, and percent of signal up.

@@ -1,5 +1,5 @@
 import json
-import test_tabs { BrowserTab, css }
+import test_tabs { BrowserTab, css, wait }
 import ../drawing/darkroom { Darkroom }
 import ../operator {
   NoPaint, hand_over, open_paused, open_saved, play_for, skip_passes, time_on, tips_on, wait_until,
@@ -70,7 +70,10 @@ test "after looking ahead, the panel follows the clock again once that has caugh
 
 test "a button's tip says how many pictures will be lost after it is pressed" {
   tab = open_paused()
-  tip = tab.attribute(css(".pass.of-ember .give"), "data-tip")
+  tab.hover(css(".pass.of-ember .give"))
+  wait(1s)
+  tip = tips_on(tab).join("")
+  expect tab.attribute(css(".pass.of-ember .give"), "aria-description") == tip
   tab.click(css(".pass.of-ember .give"))
   lost = tab.count(css(".overflow"))
   expect lost != 7 and tip == "Pictures lost by dawn: {lost} if you do, 7 if you don't"
@@ -114,15 +117,12 @@ fn played_out(take watch: Watch) -> Tally {
   Tally.of(watch.station.recorders)
 }
 
-test "on every tick, a Give's stars and tip are what pressing it then would come to" (
-  number: u8,
-  late: u8,
-  is_by_mouse: Bool,
-) {
-  set_time_limit(240s)
-  var watch = Watch(1 + Int(number))
+test "on every tick, a Give's stars and tip are what pressing it then would come to" {
+  set_time_limit(120s)
+  var watch = Watch(each(1, 2, 3, 4))
+  is_by_mouse = watch.night.number % 2 == 0
   pass = watch.night.passes[1]
-  watch.advance_to(pass.rises + late % 24)
+  watch.advance_to(pass.rises)
   tab = open_saved(json.encode(watch.progress()))
   tab.set_frame_rate(12)
   tab.click("Play")

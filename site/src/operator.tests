@@ -1,6 +1,6 @@
 // Steps that the page tests share.
 import browser
-import test_tabs { BrowserTab, becomes_true, css, open_blank_tab, open_tab, role, wait }
+import test_tabs { BoundingBox, BrowserTab, becomes_true, css, open_blank_tab, open_tab, role, wait }
 import ./drawing/darkroom { Darkroom }
 import ./rules/fleet { Satellite }
 
@@ -19,6 +19,27 @@ pub fn open_saved(text: Str) -> BrowserTab {
   tab.visit("/")
   tab.set_frame_rate(4)
   tab
+}
+
+// Opens the first night on a touch screen, stopped at this tick.
+pub fn open_on_phone(width: Int, height: Int, now: Int = 48) -> BrowserTab {
+  tab = open_blank_tab()
+  tab.add_touch_screen()
+  tab.resize(width, height)
+  tab.store(:local, "shift", `{"night_number":1,"orders":[],"now":` + "{now}" + "}")
+  tab.visit("/")
+  tab.set_frame_rate(4)
+  tab
+}
+
+pub fn is_inside(box: BoundingBox, frame: BoundingBox) -> Bool {
+  frame.x <= box.x and box.x + box.width <= frame.x + frame.width
+    and frame.y <= box.y and box.y + box.height <= frame.y + frame.height
+}
+
+// Returns whether all of this shows in the open dialog, without scrolling.
+pub fn shows_in_dialog(tab: BrowserTab, target: Str) -> Bool {
+  is_inside(tab.bounding_box(target), tab.bounding_box(css("dialog")))
 }
 
 pub fn skip_passes(tab: BrowserTab, count: Int) {

@@ -1,6 +1,8 @@
-import test_tabs { css }
+import test_tabs { BrowserTab, css, wait }
 import ../drawing/darkroom { Darkroom }
-import ../operator { NoPaint, open_paused, open_saved, skip_passes, time_on }
+import ../operator {
+  NoPaint, open_on_phone, open_paused, open_saved, shows_in_dialog, skip_passes, time_on,
+}
 
 with test_tabs, Darkroom = NoPaint {}
 
@@ -19,6 +21,56 @@ test "the report adds up to the night's totals, and leads to the next night" {
   expect totals == [36, 7, 13, 48]
   tab.click("Next night")
   expect tab.is_visible("Night 2") and time_on(tab) == "22:04:00" and tab.count(css("dialog")) == 0
+}
+
+fn expect_the_result_in_view(tab: BrowserTab) {
+  for result in [
+    css("dialog h2", text: "Night 1 is over"),
+    css(".final-score", text: "48★"),
+    css(".verdict", showing: "That's level with the autopilot."),
+  ] {
+    expect shows_in_dialog(tab, result)
+  }
+}
+
+test "on a small screen the report opens on the result, and a finger can reach its buttons" {
+  set_time_limit(120s)
+  (width, height) = each((844, 390), (375, 553), (320, 568))
+  tab = open_on_phone(width, height, now: 4310)
+  tab.tap("Play")
+  wait(1s)
+  expect_the_result_in_view(tab)
+  tab.reload()
+  expect_the_result_in_view(tab)
+  for _ in 0..2 {
+    tab.finger_down(css("dialog"), 10.0, F64(height) - 60.0)
+    tab.finger_move(css("dialog"), 10.0, 10.0)
+    tab.finger_up()
+  }
+
+  expect shows_in_dialog(tab, "Next night")
+  tab.tap("Next night")
+  expect tab.is_visible("Night 2") and tab.count(css("dialog")) == 0
+}
+
+test "a key that is held through dawn starts no night, and Tab then reaches the buttons" {
+  set_time_limit(120s)
+  key = each("enter", "space")
+  tab = open_on_phone(844, 390, now: 4310)
+  tab.press("p")
+  tab.focus("1×")
+  tab.key_down(key)
+  wait(1s)
+  for _ in 0..3 { tab.key_repeat(key) }
+  tab.key_up(key)
+  expect time_on(tab) == "04:00:00" and tab.is_visible("Night 1 is over")
+  for _ in 0..10 {
+    if not tab.is_focused("Next night") { tab.press("tab") }
+  }
+
+  expect shows_in_dialog(tab, "Next night")
+  tab.press(key)
+  expect tab.is_visible("Night 2")
 }
 
 test "scores below zero have a minus sign, and still sort as numbers" {

@@ -1,6 +1,8 @@
-import test_tabs { css, wait }
+import test_tabs { BoundingBox, css, wait }
 import ./drawing/darkroom { Darkroom }
-import ./operator { NoPaint, open_paused, skip_passes, time_on }
+import ./operator {
+  NoPaint, is_inside, open_on_phone, open_paused, shows_in_dialog, skip_passes, time_on,
+}
 
 // `stet eval` uses this line too, so it leaves the real darkroom in place for screenshots.
 with test_tabs
@@ -99,5 +101,28 @@ test "the console fits a phone, a tablet and a laptop" {
   for width in [360, 820, 1280] {
     tab.resize(width, 800)
     expect not tab.overflows_horizontally(css("html"))
+  }
+}
+
+// Each row has the presses that open one of the page's dialogs, two skips before dawn.
+const ways_to_a_dialog: List<List<Text>> = [
+  ["How it works"],
+  ["Night 1", "Next night"],
+  ["Hand over to Squall"],
+  ["Open Amber Shoals"],
+  ["Skip to the next pass", "Skip to the next pass"],
+]
+
+test "on any screen, whatever opens over the page opens at its title" with Darkroom = NoPaint {} {
+  set_time_limit(120s)
+  (width, height) = each((320, 568), (375, 553), (480, 240), (568, 320), (844, 390))
+  screen = BoundingBox { x: 0.0, y: 0.0, width: F64(width), height: F64(height) }
+  tab = open_on_phone(width, height, now: 3960)
+  for presses in ways_to_a_dialog {
+    for button in presses { tab.tap(button) }
+    wait(500ms)
+    expect is_inside(tab.bounding_box(css("dialog")), screen)
+    expect shows_in_dialog(tab, css("dialog h2"))
+    tab.press("escape")
   }
 }

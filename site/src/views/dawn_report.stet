@@ -28,12 +28,13 @@ pub view DawnReport() {
 
   if @is_open {
     <Dialog aria-label="Shift report" on.close={@is_open = false}>
-      <h2>"Night {shift.tonight.number} is over"</h2>
+      // The focus starts here, so that the result is in view, and a held key presses nothing.
+      <h2 tabindex="-1" autofocus>"Night {shift.tonight.number} is over"</h2>
       <p class="final-score">"{figure(shift.so_far.score)}★"</p>
       <p class="verdict">{verdict(shift.so_far.score - shift.on_autopilot.score)}</p>
       <Results/>
       <footer>
-        <button class="ghost" autofocus on.click={@is_open = false}>"Look around"</button>
+        <button class="ghost" on.click={@is_open = false}>"Look around"</button>
         <button on.click={nights.begin(shift.tonight.number)}>"Try it again"</button>
         <button
           class="primary"

@@ -33,9 +33,11 @@ pub view Downlink() {
   </section>
 }
 
-pub view FileDetail(file: Download) {
+pub view FileDetail(file: Download, takes_focus: Bool = false) {
   <header class="of-{file.picture.satellite.name}">
-    <h2>"{file.picture.title} " <Stars picture={file.picture}/></h2>
+    <h2 tabindex="-1" autofocus={takes_focus}>
+      "{file.picture.title} " <Stars picture={file.picture}/>
+    </h2>
     <p>
       if file.pieces.is_complete() { "Home from " } else { "On board " } <b class="own">
         {file.picture.satellite.title}

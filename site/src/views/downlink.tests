@@ -70,8 +70,8 @@ test "a file that is opened can be requested by keyboard, and keeps its place" {
   set_time_limit(120s)
   tab = open_at(48, orders: `{"tick":48,"order":{"reorder":["petrel",0,null]}}`)
   tab.press_in("Open Amber Shoals", "enter")
-  expect tab.is_focused("Close")
-  tab.press("shift+tab")
+  expect tab.is_focused(css("dialog h2"))
+  tab.press("tab")
   tab.press("enter")
   expect tab.texts(css("dialog li")) == ["36 received", "0 missing", "18 requested", "0 unsent"]
   expect tab.is_focused(css("dialog .requests"))

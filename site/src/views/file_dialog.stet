@@ -12,9 +12,9 @@ pub view FileDialog() {
   if @opened is some(id) and shift.file(id) is some(file) {
     <dialog.Dialog aria-label={file.picture.title} on.close={close()}>
       <div class="panel">
-        <FileDetail file={file}/>
-        // The focus starts here, so that a key that is still held down requests nothing.
-        <button autofocus on.click={close()}>"Close"</button>
+        // The focus starts on the title, so that it is in view, and a held key requests nothing.
+        <FileDetail file={file} takes_focus/>
+        <button on.click={close()}>"Close"</button>
       </div>
     </dialog.Dialog>
   }

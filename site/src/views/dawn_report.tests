@@ -53,6 +53,21 @@ test "on a small screen the report opens on the result, and a finger can reach i
   expect tab.is_visible("Night 2") and tab.count(css("dialog")) == 0
 }
 
+test "the alarms of a night that is skipped through don't pile up over its result" {
+  set_time_limit(120s)
+  (width, height) = each((568, 320), (320, 568))
+  tab = open_on_phone(width, height)
+  for _ in 0..20 { tab.press("n") }
+  wait(500ms)
+  for alarm in tab.bounding_boxes(css(".toast")) {
+    for result in tab.bounding_boxes(css("dialog h2, .final-score, .verdict")) {
+      expect not alarm.overlaps(result)
+    }
+  }
+
+  expect tab.texts(css(".toast")).any(alarm => alarm.contains("Point Verity"))
+}
+
 test "a key that is held through dawn starts no night, and Tab then reaches the buttons" {
   set_time_limit(120s)
   key = each("enter", "space")

@@ -117,12 +117,17 @@ test "on any screen, whatever opens over the page opens at its title" with Darkr
   set_time_limit(120s)
   (width, height) = each((320, 568), (375, 553), (480, 240), (568, 320), (844, 390))
   screen = BoundingBox { x: 0.0, y: 0.0, width: F64(width), height: F64(height) }
-  tab = open_on_phone(width, height, now: 3960)
+  tab = open_on_phone(width, height, now: 1000)
+
+  // Skipping this fast raises a pile of alarms, which show even above a dialog.
+  while not time_on(tab).starts_with("03:29") { tab.press("n") }
   for presses in ways_to_a_dialog {
     for button in presses { tab.tap(button) }
     wait(500ms)
     expect is_inside(tab.bounding_box(css("dialog")), screen)
     expect shows_in_dialog(tab, css("dialog h2"))
+    title = tab.bounding_box(css("dialog h2"))
+    expect not tab.bounding_boxes(css(".toast")).any(alarm => alarm.overlaps(title))
     tab.press("escape")
   }
 }

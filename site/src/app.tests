@@ -122,7 +122,7 @@ test "on any screen, whatever opens over the page opens at its title" with Darkr
   // Skipping this fast raises a pile of alarms, which show even above a dialog.
   while not time_on(tab).starts_with("03:29") { tab.press("n") }
   for presses in ways_to_a_dialog {
-    for button in presses { tab.tap(button) }
+    for button in presses { tab.press_in(button, "enter") }
     wait(500ms)
     expect is_inside(tab.bounding_box(css("dialog")), screen)
     expect shows_in_dialog(tab, css("dialog h2"))

@@ -1,10 +1,11 @@
 import json
-import test_tabs { css }
+import test_tabs { BrowserTab, css }
 import ../drawing/darkroom { Darkroom }
 import ../drawing/space { Bearing }
-import ../operator { NoPaint, open_paused, open_saved, play_for, skip_passes, time_on }
+import ../operator { NoPaint, open_paused, open_saved, play_for, skip_passes, time_on, wait_until }
 import ../rules/night { Night, handover }
 import ../rules/progress { Progress }
+import ../rules/station { TimedOrder }
 
 with test_tabs, Darkroom = NoPaint {}
 
@@ -47,6 +48,48 @@ test "a jammed dish stays put until it is freed" {
   tab.click("Free the dish")
   play_for(tab, 2s)
   expect tab.is_visible("Locked on Petrel")
+}
+
+fn heading_on(tab: BrowserTab) -> Text { tab.texts(css(".dish-panel h2")).join("") }
+
+test "a satellite with no files isn't said to be sending into a jam" {
+  set_time_limit(120s)
+  tab = open_saved(json.encode(Progress { night_number: 1, now: 135 }))
+  expect time_on(tab) == "22:11:15" and heading_on(tab) == "Petrel has nothing left to send"
+  tab.click("Jam the dish")
+  expect heading_on(tab) == "Jammed"
+  play_for(tab, 1500ms)
+  expect time_on(tab) == "22:12:00" and heading_on(tab) == "Jammed"
+}
+
+test "a satellite is said to be sending into a jam only until its last piece has gone" {
+  set_time_limit(120s)
+  tab = open_paused()
+  tab.click("Jam the dish")
+  expect heading_on(tab) == "Jammed, and Petrel is sending to nobody"
+  tab.set_frame_rate(8)
+  tab.click("Play")
+  wait_until(tab, "22:08:55")
+  expect heading_on(tab) == "Jammed, and Petrel is sending to nobody"
+  expect tab.count(css(".of-petrel .unsent")) == 2
+  wait_until(tab, "22:09:00")
+  expect heading_on(tab) == "Jammed" and tab.count(css(".of-petrel :is(.unsent, .requested)")) == 0
+  expect ["Amber Shoals", "Mako Strait", "Windward Cays"].map(
+    title => tab.count(css("[aria-label='Open {title}'] .missing"))
+  ) == [18, 24, 96]
+}
+
+// Floe sets at tick 226, with pieces still unsent.
+test "a satellite is said to be sending into a jam only until it sets" {
+  set_time_limit(120s)
+  (now, heading) = each((225, "Jammed, and Floe is sending to nobody"), (226, "Jammed"))
+  tab = open_saved(json.encode(Progress {
+    night_number: 1,
+    now,
+    orders: [TimedOrder { tick: 220, order: :jam }],
+  }))
+
+  expect heading_on(tab) == heading and tab.count(css(".of-floe .unsent")) > 0
 }
 
 test "the clock hurries under an empty sky, and slows down before the next pass" {

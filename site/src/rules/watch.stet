@@ -95,6 +95,18 @@ pub fn can_hear(satellite: Satellite, night: Night, station: Station) -> Bool {
     and night.passes.any(pass => pass.satellite == satellite and pass.is_up(station.now()))
 }
 
+// Returns the satellite that is losing pieces to a jam.
+pub fn sending_to_nobody(night: Night, station: Station) -> Satellite? {
+  claim if result is some(satellite) {
+    station.is_jammed
+      and station.recorder(satellite).has_piece_due()
+      and any pass in night.passes { pass.satellite == satellite and pass.is_up(station.now()) }
+  }
+
+  if not station.is_jammed { return none }
+  night.passes[try station.sender].satellite
+}
+
 pub fn Watch.new(number: Int) -> Watch {
   require 1 <= number <= last_night
   claim result.night == Night(number) and result.now() == handover and result.orders.is_empty()

@@ -2,6 +2,7 @@
 import icons { Icon }
 import ../rules/aim { degree }
 import ../rules/signal
+import ../rules/watch { sending_to_nobody }
 import ../state/shift
 import ./sky { Sky }
 
@@ -9,11 +10,9 @@ live sender = shift.station.sender.map(id => shift.tonight.passes[id])
 
 live status: Text = match shift.activity {
   _ if shift.is_over => "The shift is over"
-  _ if shift.station.is_jammed => if @sender is some(pass) {
-    "Jammed, and {pass.satellite.title} is sending to nobody"
-  } else {
-    "Jammed"
-  }
+  _ if sending_to_nobody(shift.tonight, shift.station) is some(satellite) =>
+    "Jammed, and {satellite.title} is sending to nobody"
+  _ if shift.station.is_jammed => "Jammed"
   :jammed => "Freed"
   :idle => "Empty sky, so the clock hurries"
   :turning(satellite) => "Turning to {satellite.title}"

@@ -28,6 +28,7 @@ autopilot by 04:00.
   of the file is unsent or requested. At those times the button is disabled, and says why. The file
   keeps its place in the queue, and the automatic requests keep their times.
 - **Jam the dish.** The satellite goes on sending, and the hole has to be requested afterward.
+  The heading says that it is "sending to nobody" until it sets or has no unsent or requested piece.
 - <kbd>P</kbd> pauses, <kbd>N</kbd> skips to the next pass, <kbd>J</kbd> jams and <kbd>?</kbd> opens
   the guide. The clock hurries while the sky is empty, and waits while the guide or a list of handovers
   is open, or you are being asked whether to leave the shift.

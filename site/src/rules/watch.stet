@@ -104,7 +104,9 @@ pub fn sending_to_nobody(night: Night, station: Station) -> Satellite? {
   }
 
   if not station.is_jammed { return none }
-  night.passes[try station.sender].satellite
+  pass = night.passes[try station.sender]
+  has_more = station.recorder(pass.satellite).next_to_send() is not none
+  if has_more and pass.is_up(station.now()) { pass.satellite } else { none }
 }
 
 pub fn Watch.new(number: Int) -> Watch {

@@ -92,6 +92,21 @@ test "a satellite is said to be sending into a jam only until it sets" {
   expect heading_on(tab) == heading and tab.count(css(".of-floe .unsent")) > 0
 }
 
+test "the dish is shown hearing a satellite until it sets, and no longer" {
+  set_time_limit(120s)
+  pass = Night(1).passes[each(1, 4)]
+  has_set = each(false, true)
+  tab = open_saved(json.encode(Progress {
+    night_number: 1,
+    now: pass.sets() - if has_set { 0 } else { 1 },
+  }))
+
+  name = pass.satellite.title
+  expect heading_on(tab) == if has_set { "{name} has set" } else { "Locked on {name}" }
+  expect (tab.texts(css(".signal")) == ["0%"]) == has_set
+    and (tab.count(css(".beam")) == 0) == has_set
+}
+
 test "the clock hurries under an empty sky, and slows down before the next pass" {
   set_time_limit(120s)
   tab = open_paused()

@@ -2,11 +2,9 @@
 import icons { Icon }
 import ../rules/aim { degree }
 import ../rules/signal
-import ../rules/watch { sending_to_nobody }
+import ../rules/watch { can_hear, sending_to_nobody }
 import ../state/shift
 import ./sky { Sky }
-
-live sender = shift.station.sender.map(id => shift.tonight.passes[id])
 
 live status: Text = match shift.activity {
   _ if shift.is_over => "The shift is over"
@@ -19,6 +17,8 @@ live status: Text = match shift.activity {
   :waiting(satellite) => "Waiting for {satellite.title} to rise"
   :serving(satellite) if shift.station.recorder(satellite).queue.is_empty() =>
     "{satellite.title} has nothing left to send"
+  :serving(satellite) if not can_hear(satellite, shift.tonight, shift.station) =>
+    "{satellite.title} has set"
   :serving(satellite) => "Locked on {satellite.title}"
 }
 
@@ -47,8 +47,9 @@ pub view DishPanel() {
 
 view Instruments() {
   live pointing = shift.station.dish.aim()
-  live is_listening = shift.activity is :serving(_) and not shift.station.is_jammed
-  live quality = if @is_listening and @sender is some(pass) {
+  live sender = shift.station.sender.map(id => shift.tonight.passes[id])
+  live quality = if @sender is some(pass)
+      and can_hear(pass.satellite, shift.tonight, shift.station) {
     shift.tonight.quality(pass, shift.last_tick)
   } else {
     0

@@ -1,6 +1,6 @@
-import test_tabs { css, wait }
+import test_tabs { BoundingBox, css, role, wait }
 import ../drawing/darkroom { Darkroom }
-import ../operator { NoPaint, open_paused, skip_passes, time_on }
+import ../operator { NoPaint, is_inside, open_on_phone, open_paused, skip_passes, time_on }
 import ../rules/night { Night }
 
 with test_tabs, Darkroom = NoPaint {}
@@ -36,4 +36,24 @@ test "a forecast below zero has a minus sign" {
   tab = open_paused()
   tab.click("Jam the dish")
   expect tab.texts(css(".scores dd")) == ["0★", "−48★", "48★"]
+}
+
+test "on a narrow phone, the whole clock shows and each of its buttons can be tapped" {
+  set_time_limit(120s)
+  tab = open_on_phone(320, 568)
+  screen = BoundingBox { x: 0.0, y: 0.0, width: 320.0, height: 568.0 }
+  expect time_on(tab) == "22:04:00" and not tab.overflows_horizontally(css("html"))
+  for part in [role(:timer), "Play", "Skip to the next pass", "1×", "3×", "10×"] {
+    expect is_inside(tab.bounding_box(part), screen)
+  }
+
+  for speed in ["10×", "3×", "1×"] {
+    tab.tap(speed)
+    expect tab.attribute(speed, "aria-pressed") == "true"
+  }
+
+  tab.tap("Skip to the next pass")
+  expect time_on(tab) == "22:07:30"
+  tab.tap("Play")
+  expect tab.is_visible("Pause")
 }

@@ -57,3 +57,19 @@ test "on a narrow phone, the whole clock shows and each of its buttons can be ta
   tab.tap("Play")
   expect tab.is_visible("Pause")
 }
+
+test "on any screen from 320 px wide, the clock and its buttons show whole and apart" {
+  set_time_limit(120s)
+  tab = if each(true, false) { open_on_phone(320, 568) } else { open_paused() }
+  for width in [320, 330, 344, 360, 375, 390, 480, 568, 840, 841, 1180, 1181, 1920] {
+    height = if width < 480 { 568 } else { 320 }
+    tab.resize(width, height)
+    screen = BoundingBox { x: 0.0, y: 0.0, width: F64(width), height: F64(height) }
+    parts = tab.bounding_boxes(css(".clock, .time button"))
+    expect parts.size == 6 and not tab.overflows_horizontally(css("html, .clock, .time button"))
+    for place, part in parts {
+      expect is_inside(part, screen) and part.width >= 24.0
+      expect not parts[..place].any(other => other.overlaps(part))
+    }
+  }
+}

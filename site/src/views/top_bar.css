@@ -43,3 +43,11 @@ h1 { display: flex; align-items: center; gap: 0.5rem; font-size: 1.1rem; }
   .scores { justify-content: start; gap: 0.75rem; }
   .clock { font-size: 1.3rem; }
 }
+
+/* On the narrowest phones, the speeds share whatever room the clock leaves them. */
+@media (max-width: 374px) {
+  .time { gap: 0.25rem; padding-inline: 0.35rem; }
+  .clock { margin: 0; }
+  .segmented { flex: 1; }
+  .segmented button { flex: 1; min-width: 0; padding-inline: 0; }
+}

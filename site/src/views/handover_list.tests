@@ -1,6 +1,6 @@
 import test_tabs { BrowserTab, css, wait }
 import ../drawing/darkroom { Darkroom }
-import ../operator { NoPaint, hand_over, open_paused, open_saved, time_on }
+import ../operator { NoPaint, hand_over, open_on_phone, open_paused, open_saved, time_on }
 
 with test_tabs, Darkroom = NoPaint {}
 
@@ -88,6 +88,20 @@ test "a list fits a small phone, and its last choice can be tapped" {
   tab.tap("When Ember is empty +0★")
   expect tab.has_text(css(".log"), "Planned: hand over when Ember is empty")
   expect not tab.overflows_horizontally(css("html"))
+}
+
+test "on a small phone, a list with a planned handover still shows every figure" {
+  set_time_limit(120s)
+  tab = open_on_phone(320, 568)
+  for button in ["Hand over to Floe", "When Petrel is empty +0★", "Hand over to Floe"] {
+    tab.tap(button)
+  }
+
+  expect listed(tab)
+    == ["22:08 Best +4★", "22:09 +4★"]
+      + List.filled_by(9, place => "22:{10 + place} +0★")
+      + ["When Petrel is empty Planned +0★", "When Ember is empty +0★"]
+  expect not tab.overflows_horizontally(css("dialog, .choices, .choices button"))
 }
 
 // Petrel sets at tick 158, and Floe is up until then.

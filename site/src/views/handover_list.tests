@@ -1,6 +1,8 @@
 import test_tabs { BrowserTab, css, wait }
 import ../drawing/darkroom { Darkroom }
-import ../operator { NoPaint, hand_over, open_on_phone, open_paused, open_saved, time_on }
+import ../operator {
+  NoPaint, hand_over, is_inside, open_on_phone, open_paused, open_saved, time_on,
+}
 
 with test_tabs, Darkroom = NoPaint {}
 
@@ -102,6 +104,33 @@ test "on a small phone, a list with a planned handover still shows every figure"
       + List.filled_by(9, place => "22:{10 + place} +0★")
       + ["When Petrel is empty Planned +0★", "When Ember is empty +0★"]
   expect not tab.overflows_horizontally(css("dialog, .choices, .choices button"))
+}
+
+// Each of these parts is inside one of the boxes, is no wider than its place, and overlaps no
+// other.
+fn expect_whole(tab: BrowserTab, parts: Str, within: Str) {
+  expect not tab.overflows_horizontally(css("html, {within}, {parts}"))
+  (found, boxes) = (tab.bounding_boxes(css(parts)), tab.bounding_boxes(css(within)))
+  for place, part in found {
+    expect boxes.any(box => is_inside(part, box))
+    expect not found[..place].any(other => other.overlaps(part))
+  }
+}
+
+test "on any screen from 320 px wide, each handover's name, marks and figure can be read whole" {
+  set_time_limit(120s)
+  (now, satellite, other) =
+    each((48, "Floe", "Ember"), (480, "Squall", "Barley"), (480, "Barley", "Squall"))
+  tab = open_on_phone(320, 568, now: now)
+  hand_over(tab, satellite, "When {other} is empty")
+  for (width, height) in [(320, 568), (340, 600), (360, 640), (568, 320), (1100, 800)] {
+    tab.resize(width, height)
+    expect_whole(tab, ".waiting > div, .cancel b, .give b", within: ".passes")
+    tab.tap("Hand over to {satellite}")
+    expect tab.is_visible("Planned") and not tab.overflows_horizontally(css("dialog, .choices"))
+    expect_whole(tab, ".choices button > *", within: ".choices button")
+    tab.press("escape")
+  }
 }
 
 // Petrel sets at tick 158, and Floe is up until then.

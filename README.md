@@ -33,6 +33,13 @@ autopilot by 04:00.
   the guide. The clock hurries while the sky is empty, and waits while the guide or a list of handovers
   is open, or you are being asked whether to leave the shift.
 
+These hold for the whole page.
+
+- What it says about the station is true at the time on its clock, whether that is running or paused.
+- On any screen from 320 px wide, upright or on its side, the clock and each handover's figure can be
+  read whole.
+- Whatever opens over the page opens at its title, and only the newest alarm shows above it.
+
 The brief left these open, so they are this page's choices.
 
 - Automatic repeat requests go up when a contact begins and once a minute after that, for each file
@@ -46,6 +53,8 @@ The brief left these open, so they are this page's choices.
   on this plan".
 - The forecast takes a jam to last until it is freed, so while the dish is jammed every Give, choice
   and Cancel says +0★.
+- The dish acts once every 5 seconds, and the heading says what it did last. But a jam shows as soon as
+  it is ordered, and the lock, the beam and the signal end as soon as the satellite sets.
 - The clock runs while a file is open, so that its pieces can be watched as they arrive.
 - Handovers that are due together happen in the order planned, before any order at that time. A jam
   doesn't delay one, and Give cancels none.
@@ -93,13 +102,16 @@ Three gaps apply to every rule below.
 - Only tested: that the whole night ends as it would with Gives pressed by hand, the order of the list,
   the time in a pass's row, and "Has priority".
 
-**A file is cleared only after every piece is on the ground** (recorder, pieces, station, night).
+**A file is cleared only after every piece is on the ground** (recorder, pieces, station, night, watch).
 
 - Proved: every cleared file has all its pieces. A piece that is sent is received just when the dish is
   serving its satellite and the signal is above the noise. A satellite sends only while it is up. Height
   never hurts the signal, and rain never helps it.
-- Only tested: the figures for signal and rain, that two pieces are sent on each step, and that a file
-  is cleared as soon as it is whole.
+- Proved: a satellite counts as "sending to nobody" only while the dish is jammed, and the satellite is
+  up and has an unsent or requested piece.
+- Only tested: the figures for signal and rain, that two pieces are sent on each step, that a file is
+  cleared as soon as it is whole, and that "sending to nobody" is said just when a jam is losing pieces
+  of a file on board.
 
 **Files come down in the operator's order** (recorder, station).
 

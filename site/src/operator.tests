@@ -1,6 +1,8 @@
 // Steps that the page tests share.
 import browser
-import test_tabs { BoundingBox, BrowserTab, becomes_true, css, open_blank_tab, open_tab, role, wait }
+import test_tabs {
+  BoundingBox, BrowserTab, becomes_true, css, open_blank_tab, open_tab, role, wait,
+}
 import ./drawing/darkroom { Darkroom }
 import ./rules/fleet { Satellite }
 
@@ -33,8 +35,10 @@ pub fn open_on_phone(width: Int, height: Int, now: Int = 48) -> BrowserTab {
 }
 
 pub fn is_inside(box: BoundingBox, frame: BoundingBox) -> Bool {
-  frame.x <= box.x and box.x + box.width <= frame.x + frame.width
-    and frame.y <= box.y and box.y + box.height <= frame.y + frame.height
+  frame.x <= box.x
+    and box.x + box.width <= frame.x + frame.width
+    and frame.y <= box.y
+    and box.y + box.height <= frame.y + frame.height
 }
 
 // Returns whether all of this shows in the open dialog, without scrolling.

@@ -1,6 +1,7 @@
 import ./fleet { Satellite }
 import ./night { Night, dawn }
 import ./samples { lasting }
+import ./shifts { at, night_with }
 import ./station { Order, Station, TimedOrder }
 import ./tally { Tally }
 import ./watch { Watch }
@@ -25,19 +26,7 @@ const petrel = 0
 const floe = 1
 const ember = 2
 
-fn at(minute: Int, second: Int = 0) -> Int { minute * 12 + second / 5 }
 fn to(pass: Int, cue: Cue) -> Order { :hand_over(Handover { pass, cue }) }
-
-fn night_with(orders: [(Int, Order)]) -> Watch {
-  var watch = Watch(1)
-  for (tick, order) in orders {
-    watch.advance_to(tick)
-    expect watch.order(order)
-  }
-
-  watch.advance_to(dawn)
-  watch
-}
 
 fn settled(watch: Watch) -> List<(Int, Int, Outcome)> {
   watch.station.journal.filter_map(entry => match entry.event {

@@ -3,9 +3,8 @@ import ./fleet { Picture }
 import ./forecast { foresee }
 import ./night { Night, dawn }
 import ./pieces { Piece, describe_runs }
-import ./progress { Progress }
 import ./recorder { Download }
-import ./station { Order, TimedOrder }
+import ./shifts { at, night_with, opens }
 import ./tally { Tally }
 import ./ticks
 import ./watch { Watch }
@@ -14,17 +13,6 @@ import ./whims { Whims, worked }
 // This is the id of the file that is waiting when night 1 opens.
 const amber_shoals = 0
 const its_holes = "1–2, 7–11, 14, 19–20, 22, 28, 32, 34, 37, 45–46, 54"
-
-fn at(minute: Int, second: Int = 0) -> Int { minute * 12 + second / 5 }
-
-fn night_with(orders: [(Int, Order)], now: Int) -> Watch? {
-  timed = orders.map(((tick, order)) => TimedOrder { tick, order })
-  Watch.resume(Progress { now, orders: timed })
-}
-
-fn paused(orders: [(Int, Order)], now: Int) -> Watch {
-  night_with(orders, now) else panic("an order was refused")
-}
 
 fn file_of(watch: Watch, id: Int) -> Download {
   watch.station.recorder(watch.night.pictures[id].satellite).file(id) else panic("there is no file")
@@ -59,27 +47,29 @@ test "her request goes up at once, and the automatic one keeps its time" {
 }
 
 test "she can ask again for the pieces that were lost again" {
-  var watch = paused([(at(4, second: 10), :request(amber_shoals))], at(4, second: 55))
+  var watch = night_with([(at(4, second: 10), :request(amber_shoals))], now: at(4, second: 55))
   expect counts(watch, amber_shoals) == [50, 4, 0, 0] and watch.order(:request(amber_shoals))
   expect story(watch, amber_shoals)
     == ["22:04:10 {its_holes}", "22:04:55 2, 7, 10, 54", "22:05:05 home"]
 }
 
 test "asking just as the automatic request is due makes one request" {
-  watch = paused([(at(4, second: 45), :request(amber_shoals))], at(5))
+  watch = night_with([(at(4, second: 45), :request(amber_shoals))], now: at(5))
   expect story(watch, amber_shoals) == ["22:04:45 {its_holes}", "22:05:45 8", "22:05:50 home"]
 }
 
 test "a file that was requested waits for its turn in the queue" {
-  watch =
-    paused([(at(4), :reorder(:petrel, amber_shoals, none)), (at(4), :request(amber_shoals))], at(6))
+  watch = night_with(
+    [(at(4), :reorder(:petrel, amber_shoals, none)), (at(4), :request(amber_shoals))],
+    now: at(6),
+  )
   expect watch.station.recorder(:petrel).queue.last()?.picture.id == amber_shoals
   expect counts(watch, amber_shoals) == [36, 0, 18, 0]
   expect story(watch, amber_shoals).last() == "22:10:50 home"
 }
 
 test "one request can win a star" {
-  var watch = paused([], at(58, second: 15))
+  var watch = night_with([], now: at(58, second: 15))
   juno =
     watch.night.pictures.find_where(picture => picture.title == "Storm Juno") else panic("gone")
   expect counts(watch, juno) == [43, 11, 0, 0] and watch.order(:request(juno))
@@ -91,17 +81,17 @@ test "one request can win a star" {
 }
 
 test "a save is refused if it requests a file that is home, or isn't there" {
-  expect night_with([(at(4), :request(amber_shoals))], at(7)) is not none
-  expect night_with([(at(6), :request(amber_shoals))], at(7)) is none
+  expect opens([(at(4), :request(amber_shoals))], now: at(7))
+  expect not opens([(at(6), :request(amber_shoals))], now: at(7))
   last = Night(1).pictures.size - 1
-  expect night_with([(at(4), :request(each(-1, last, last + 1, Int.max_value())))], at(7)) is none
+  expect not opens([(at(4), :request(each(-1, last, last + 1, Int.max_value())))], now: at(7))
 }
 
 test "a request doesn't reach a satellite that the dish isn't serving" {
   var watch = each(
-    paused([(at(4), :jam)], each(at(4), at(5))),
-    paused([(at(4), :jam), (at(5), :free)], each(at(5), at(5, second: 10))),
-    paused([(at(4), :jam), (at(7), :give(1)), (at(7), :free)], each(at(10), at(30))),
+    night_with([(at(4), :jam)], now: each(at(4), at(5))),
+    night_with([(at(4), :jam), (at(5), :free)], now: each(at(5), at(5, second: 10))),
+    night_with([(at(4), :jam), (at(7), :give(1)), (at(7), :free)], now: each(at(10), at(30))),
   )
   expect counts(watch, amber_shoals) == [36, 18, 0, 0] and not watch.order(:request(amber_shoals))
 }
@@ -109,9 +99,8 @@ test "a request doesn't reach a satellite that the dish isn't serving" {
 test "she can ask until the dish moves away, or the satellite sets" {
   // Floe sets at 22:18:50, while Walrus Gate is waiting. Ember has risen by then.
   (walrus_gate, last_chance) = (9, at(18, second: 45))
-  expect night_with([(last_chance, :give(2)), (last_chance, :request(walrus_gate))], dawn)
-    is not none
-  var watch = paused([], last_chance + 1)
+  expect opens([(last_chance, :give(2)), (last_chance, :request(walrus_gate))])
+  var watch = night_with([], now: last_chance + 1)
   expect watch.station.dish.activity() == :serving(:floe)
   expect file_of(watch, walrus_gate).pieces.needs_request()
     and not watch.order(:request(walrus_gate))
@@ -119,10 +108,10 @@ test "she can ask until the dish moves away, or the satellite sets" {
 
 test "a request doesn't leave out pieces that are still to be sent" {
   // Mako Strait is on its way down for the first time.
-  var early = paused([], at(4, second: 25))
+  var early = night_with([], now: at(4, second: 25))
   expect counts(early, 1)[1] > 0 and counts(early, 1)[3] > 0 and not early.order(:request(1))
 
-  var again = paused([(at(4), :request(amber_shoals))], at(4, second: 20))
+  var again = night_with([(at(4), :request(amber_shoals))], now: at(4, second: 20))
   expect counts(again, amber_shoals) == [42, 2, 10, 0] and not again.order(:request(amber_shoals))
 }
 

@@ -2,6 +2,7 @@ import ./aim { Aim }
 import ./night { Noise }
 import ./pieces { Piece, describe_runs }
 import ./samples { lasting, picture }
+import ./shifts { timed_orders }
 import ./signal { Percent, Shower }
 
 // Petrel is up in the north from tick 30 to 70, and Ember in the east from 40 to 100.
@@ -16,7 +17,7 @@ fn two_passes(noise: Noise = [0]) -> Night {
 }
 
 fn play(night: Night, orders: [(Int, Order)]) -> Station {
-  Station.replay(night, orders.map(((tick, order)) => TimedOrder { tick, order }), 120)
+  Station.replay(night, timed_orders(orders), 120)
 }
 
 fn story(station: Station) -> List<Text> {
@@ -67,10 +68,13 @@ test "a satellite stops sending to a jammed dish when it sets" {
   expect (sent.count(:received), sent.count(:missing), sent.count(:unsent)) == (60, 20, 16)
 }
 
-type Whim = give(u8) | send_last(Satellite) | jam | free | request(u8)
+// The whims in whims.tests are only orders that a watch accepts. The station has to keep its rules
+// without a watch, so these are given blindly: for a pass that has set, to jam a jammed dish, or to
+// request a file that is home, still coming down, or on a satellite that isn't being served.
+type BlindOrder = give(u8) | send_last(Satellite) | jam | free | request(u8)
 
-fn order_for(whim: Whim, station: Station) -> Order {
-  match whim {
+fn BlindOrder.order_to(self, station: Station) -> Order {
+  match self {
     :give(pass) => :give(pass % 20)
     :send_last(satellite) =>
       :reorder(satellite, station.recorder(satellite).queue.first()?.picture.id else 0, none)
@@ -102,11 +106,11 @@ fn check_since(before: Station, station: Station) {
   }
 }
 
-test "the journal tells the truth, whatever the operator does" (whims: List<(u8, Whim)>) {
+test "the journal tells the truth, whatever the operator does" (orders: List<(u8, BlindOrder)>) {
   set_time_limit(120s)
   night = Night(1)
   var station = Station()
-  for (pause, whim) in whims {
+  for (pause, blind) in orders {
     for _ in 0..pause % 32 {
       before = copy station
       station.step(night)
@@ -114,7 +118,7 @@ test "the journal tells the truth, whatever the operator does" (whims: List<(u8,
     }
 
     before = copy station
-    station.obey(order_for(whim, station))
+    station.obey(blind.order_to(station))
     check_since(before, station)
   }
 }

@@ -2,6 +2,7 @@ import json
 import ./handovers { Cue, Ending, Handover }
 import ./orbit { Pass }
 import ./forecast
+import ./shifts { opens }
 import ./whims { Whims, worked }
 import ./ticks
 
@@ -103,15 +104,10 @@ test "any shift comes back from its saved text" (number: u32, whims: Whims) {
 }
 
 // On night 1, Petrel starts with pictures 0 to 2 and Floe with 9 to 11. Petrel sets at tick 158.
-fn opens(orders: [(Int, Order)], now: Int = 1100) -> Bool {
-  timed = orders.map(((tick, order)) => TimedOrder { tick, order })
-  Watch.resume(Progress { now, orders: timed }) is not none
-}
-
 test "progress that a shift could have made opens" {
   expect Watch.resume(Progress {}) == Watch(1)
   expect Watch.resume(Progress { night_number: last_night, now: dawn }) is not none
-  expect opens([(handover, :jam), (handover, :free), (dawn - 1, :jam)], now: dawn)
+  expect opens([(handover, :jam), (handover, :free), (dawn - 1, :jam)])
   expect opens([(60, :reorder(:floe, 11, 9)), (157, :give(0)), (157, :give(19))])
 
   // Picture 0 is home by then, as it may be by the end of a drag.
@@ -126,7 +122,7 @@ test "progress that no shift could have made is refused" {
 test "a save is refused if an order is out of its time" {
   expect not opens([(handover + 1, :jam)], now: handover)
   expect not opens([(70, :jam), (60, :free)])
-  expect not opens([(each(-5, handover - 1, dawn), :jam)], now: dawn)
+  expect not opens([(each(-5, handover - 1, dawn), :jam)])
 }
 
 test "a save is refused if the operator couldn't have given one of its orders" {

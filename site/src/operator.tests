@@ -1,10 +1,16 @@
 // Steps that the page tests share.
 import browser
+import json
 import test_tabs {
   BoundingBox, BrowserTab, becomes_true, css, open_blank_tab, open_tab, role, wait,
 }
 import ./drawing/darkroom { Darkroom }
 import ./rules/fleet { Satellite }
+import ./rules/night { handover }
+import ./rules/progress { Progress }
+import ./rules/shifts { timed_orders }
+import ./rules/station { Order }
+import ./rules/ticks
 
 // Opens the first night, stopped at 22:04.
 pub fn open_paused() -> BrowserTab {
@@ -14,21 +20,32 @@ pub fn open_paused() -> BrowserTab {
   tab
 }
 
-// Opens a new tab, in a browser where an earlier visit left this text.
-pub fn open_saved(text: Str) -> BrowserTab {
-  tab = open_blank_tab()
-  tab.store(:local, "shift", text)
-  tab.visit("/")
-  tab.set_frame_rate(4)
-  tab
+// Opens a shift that was saved at this tick, and so is paused.
+pub fn open_at(now: Int, orders: [(Int, Order)] = [], night_number: Int = 1) -> BrowserTab {
+  resume_in(open_blank_tab(), Progress { night_number, now, orders: timed_orders(orders) })
 }
 
-// Opens the first night on a touch screen, stopped at this tick.
-pub fn open_on_phone(width: Int, height: Int, now: Int = 48) -> BrowserTab {
+// Opens the first night on a touch screen, paused at this tick.
+pub fn open_on_phone(width: Int, height: Int, now: Int = handover) -> BrowserTab {
   tab = open_blank_tab()
   tab.add_touch_screen()
   tab.resize(width, height)
-  tab.store(:local, "shift", `{"night_number":1,"orders":[],"now":` + "{now}" + "}")
+  resume_in(tab, Progress { now })
+}
+
+// Opens a save just as it is written. This is for old and broken saves, whose text is the point.
+pub fn open_saved(text: Str) -> BrowserTab { visit_with_save(open_blank_tab(), text) }
+
+fn resume_in(blank: BrowserTab, progress: Progress) -> BrowserTab {
+  tab = visit_with_save(blank, json.encode(progress))
+
+  // If the save were refused, the test would go on with the wrong shift.
+  expect time_on(tab) == ticks.to_the_second(progress.now)
+  tab
+}
+
+fn visit_with_save(take tab: BrowserTab, text: Str) -> BrowserTab {
+  tab.store(:local, "shift", text)
   tab.visit("/")
   tab.set_frame_rate(4)
   tab
@@ -67,6 +84,11 @@ pub fn play_for(tab: BrowserTab, time: Duration) {
 // At the lowest speed, it takes over six frames a second for the clock to show every tick.
 pub fn wait_until(tab: BrowserTab, time: Str) {
   expect becomes_true(10s, () => time_on(tab) == time)
+}
+
+// Returns the lines on the log's open page, with the newest first.
+pub fn log_on(tab: BrowserTab) -> List<Text> {
+  tab.texts(css(".log td")).chunks(4).map(cells => cells.join(" | "))
 }
 
 pub fn tips_on(tab: BrowserTab) -> List<Text> { tab.texts(css(".floating-panel")) }

@@ -45,3 +45,9 @@ const save_with_handovers = `{"night_number":1,"now":720,"orders":[{"tick":48,"o
 test "so does a save from before Request now" {
   expect ending_of(save_with_handovers) == (58, "42e883937f2ed41b")
 }
+
+test "saved text can move a file to the end of its queue, and request it" {
+  save = `{"night_number":1,"now":48,"orders":[{"tick":48,"order":{"reorder":["petrel",0,null]}},{"tick":48,"order":{"request":0}}]}`
+  expect json.decode<Progress>(save).orders.map(timed => timed.order)
+    == [:reorder(:petrel, 0, none), :request(0)]
+}

@@ -1,7 +1,7 @@
 import test_tabs { BrowserTab, css, wait }
 import ../drawing/darkroom { Darkroom }
 import ../operator {
-  NoPaint, open_on_phone, open_paused, open_saved, shows_in_dialog, skip_passes, time_on,
+  NoPaint, open_at, open_on_phone, open_paused, shows_in_dialog, skip_passes, time_on,
 }
 
 with test_tabs, Darkroom = NoPaint {}
@@ -90,7 +90,7 @@ test "a key that is held through dawn starts no night, and Tab then reaches the 
 
 test "scores below zero have a minus sign, and still sort as numbers" {
   set_time_limit(120s)
-  tab = open_saved(`{"night_number":1,"now":4320,"orders":[{"tick":48,"order":"jam"}]}`)
+  tab = open_at(4320, orders: [(48, :jam)])
   expect tab.texts(css(".final-score")) == ["−48★"]
   expect tab.texts(css(".scores dd")) == ["−48★", "−48★", "48★"]
   tab.click(css("dialog th button", text: "Stars"))
@@ -99,7 +99,7 @@ test "scores below zero have a minus sign, and still sort as numbers" {
 
 test "once no order can be given, the panels offer only to open files" {
   set_time_limit(120s)
-  tab = open_saved(`{"night_number":1,"now":4320,"orders":[{"tick":4000,"order":"jam"}]}`)
+  tab = open_at(4320, orders: [(4000, :jam)])
   tab.click("Look around")
   for panel in [".dish-panel", ".pass", ".recorder"] {
     expect tab.count(css(panel)) > 0

@@ -1,11 +1,8 @@
-import json
 import test_tabs { BrowserTab, css }
 import ../drawing/darkroom { Darkroom }
 import ../drawing/space { Bearing }
-import ../operator { NoPaint, open_paused, open_saved, play_for, skip_passes, time_on, wait_until }
+import ../operator { NoPaint, open_at, open_paused, play_for, skip_passes, time_on, wait_until }
 import ../rules/night { Night, handover }
-import ../rules/progress { Progress }
-import ../rules/station { TimedOrder }
 
 with test_tabs, Darkroom = NoPaint {}
 
@@ -54,7 +51,7 @@ fn heading_on(tab: BrowserTab) -> Text { tab.texts(css(".dish-panel h2")).join("
 
 test "a satellite with no files isn't said to be sending into a jam" {
   set_time_limit(120s)
-  tab = open_saved(json.encode(Progress { night_number: 1, now: 135 }))
+  tab = open_at(135)
   expect time_on(tab) == "22:11:15" and heading_on(tab) == "Petrel has nothing left to send"
   tab.click("Jam the dish")
   expect heading_on(tab) == "Jammed"
@@ -83,12 +80,7 @@ test "a satellite is said to be sending into a jam only until its last piece has
 test "a satellite is said to be sending into a jam only until it sets" {
   set_time_limit(120s)
   (now, heading) = each((225, "Jammed, and Floe is sending to nobody"), (226, "Jammed"))
-  tab = open_saved(json.encode(Progress {
-    night_number: 1,
-    now,
-    orders: [TimedOrder { tick: 220, order: :jam }],
-  }))
-
+  tab = open_at(now, orders: [(220, :jam)])
   expect heading_on(tab) == heading and tab.count(css(".of-floe .unsent")) > 0
 }
 
@@ -96,11 +88,7 @@ test "the dish is shown hearing a satellite until it sets, and no longer" {
   set_time_limit(120s)
   pass = Night(1).passes[each(1, 4)]
   has_set = each(false, true)
-  tab = open_saved(json.encode(Progress {
-    night_number: 1,
-    now: pass.sets() - if has_set { 0 } else { 1 },
-  }))
-
+  tab = open_at(pass.sets() - if has_set { 0 } else { 1 })
   name = pass.satellite.title
   expect heading_on(tab) == if has_set { "{name} has set" } else { "Locked on {name}" }
   expect (tab.texts(css(".signal")) == ["0%"]) == has_set
@@ -152,7 +140,7 @@ fn highest_moment() -> (Int, Int) {
 test "satellites' labels stay below the heading and its button" {
   set_time_limit(120s)
   (night_number, now) = each((1, 150), highest_moment())
-  tab = open_saved(json.encode(Progress { night_number, now }))
+  tab = open_at(now, night_number: night_number)
   labels = tab.texts(css(".spacecraft text"))
   expect not labels.is_empty()
   for width in [320, 390, 820, 1100, 1440, 1920] {

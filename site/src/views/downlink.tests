@@ -1,6 +1,8 @@
-import test_tabs { BrowserTab, becomes_true, css, open_blank_tab }
+import test_tabs { BrowserTab, becomes_true, css }
 import ../drawing/darkroom { Darkroom }
-import ../operator { NoPaint, open_paused, open_saved, play_for, skip_passes, time_on }
+import ../operator {
+  NoPaint, log_on, open_at, open_on_phone, open_paused, play_for, skip_passes, time_on,
+}
 
 with test_tabs, Darkroom = NoPaint {}
 
@@ -24,19 +26,11 @@ test "the map shows the holes, the request names them, and only then is the file
 
 const its_holes = "1–2, 7–11, 14, 19–20, 22, 28, 32, 34, 37, 45–46, 54"
 
-fn open_at(tick: Int, orders: Str = "") -> BrowserTab {
-  open_saved(`{"night_number":1,"now":` + "{tick}" + `,"orders":[` + orders + "]}")
-}
-
-fn newest_lines(tab: BrowserTab, count: Size) -> List<Text> {
-  tab.texts(css(".log td"))[..4 * count].chunks(4).map(cells => cells.join(" | "))
-}
-
 fn expect_her_request(tab: BrowserTab) {
   expect time_on(tab) == "22:04:00" and not tab.is_visible("Request now")
   expect tab.texts(css(".uplink")) == ["Repeat request at 22:04: {its_holes}"]
   expect tab.texts(css(".downlink li")) == ["36 received", "0 missing", "18 requested", "0 unsent"]
-  expect newest_lines(tab, 2) == [
+  expect log_on(tab)[..2] == [
     "22:04 | Petrel | Repeat | Amber Shoals: {its_holes}",
     "22:04 | Petrel | Order | Amber Shoals: repeat requested by the operator",
   ]
@@ -60,7 +54,7 @@ test "Request now shows at once while paused, and survives a reload" {
   tab.reload()
   expect_her_request(tab)
   play_for(tab, 2s)
-  expect newest_lines(tab, 2) == [
+  expect log_on(tab)[..2] == [
     "22:04 | Petrel | Cleared | Amber Shoals: all 54 pieces",
     "22:04 | Petrel | Repeat | Amber Shoals: 10–11, 20",
   ]
@@ -68,7 +62,7 @@ test "Request now shows at once while paused, and survives a reload" {
 
 test "a file that is opened can be requested by keyboard, and keeps its place" {
   set_time_limit(120s)
-  tab = open_at(48, orders: `{"tick":48,"order":{"reorder":["petrel",0,null]}}`)
+  tab = open_at(48, orders: [(48, :reorder(:petrel, 0, none))])
   tab.press_in("Open Amber Shoals", "enter")
   expect tab.is_focused(css("dialog h2"))
   tab.press("tab")
@@ -81,11 +75,7 @@ test "a file that is opened can be requested by keyboard, and keeps its place" {
 
 test "on a phone, the button can be tapped and the page doesn't move" {
   set_time_limit(120s)
-  tab = open_blank_tab()
-  tab.add_touch_screen()
-  tab.resize(360, 740)
-  tab.store(:local, "shift", `{"night_number":1,"now":48,"orders":[]}`)
-  tab.visit("/")
+  tab = open_on_phone(360, 740)
   height = tab.bounding_box(css(".downlink")).height
   tab.tap("Request now")
   expect_her_request(tab)
@@ -117,7 +107,7 @@ test "the button says why it is disabled" {
 
 test "a file whose satellite has set can't be requested, and after dawn it has no button" {
   set_time_limit(120s)
-  tab = open_at(4319, orders: `{"tick":48,"order":"jam"}`)
+  tab = open_at(4319, orders: [(48, :jam)])
   tab.click("Open Amber Shoals")
   expect tab.is_disabled(css("dialog .request button"))
   tab.click("Close")

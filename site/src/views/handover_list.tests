@@ -1,8 +1,6 @@
 import test_tabs { BrowserTab, css, wait }
 import ../drawing/darkroom { Darkroom }
-import ../operator {
-  NoPaint, hand_over, is_inside, open_on_phone, open_paused, open_saved, time_on,
-}
+import ../operator { NoPaint, hand_over, is_inside, open_at, open_on_phone, open_paused, time_on }
 
 with test_tabs, Darkroom = NoPaint {}
 
@@ -137,6 +135,6 @@ test "on any screen from 320 px wide, each handover's name, marks and figure can
 test "a pass has its button for as long as it has a choice left" {
   set_time_limit(120s)
   (now, has_button) = each((156, true), (157, false))
-  tab = open_saved("\{\"night_number\":1,\"now\":{now},\"orders\":[]}")
+  tab = open_at(now)
   expect tab.is_visible("Hand over to Petrel") == has_button
 }

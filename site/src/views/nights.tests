@@ -1,6 +1,6 @@
 import test_tabs { css, wait }
 import ../drawing/darkroom { Darkroom }
-import ../operator { NoPaint, open_paused, open_saved, skip_passes, time_on }
+import ../operator { NoPaint, open_at, open_paused, skip_passes, time_on }
 
 with test_tabs, Darkroom = NoPaint {}
 
@@ -37,7 +37,7 @@ test "a night that is started again looks as it first did, wherever the operator
 
 test "dawn doesn't come while the operator is being asked whether to leave" {
   set_time_limit(120s)
-  tab = open_saved(`{"night_number":1,"now":4300,"orders":[]}`)
+  tab = open_at(4300)
   tab.click("Play")
   tab.click("Night 1")
   tab.click("Start this night again")
@@ -47,7 +47,7 @@ test "dawn doesn't come while the operator is being asked whether to leave" {
 
 test "thinking better of any choice in the menu leaves the shift and its clock as they were" {
   set_time_limit(120s)
-  tab = open_saved(`{"night_number":2,"now":48,"orders":[]}`)
+  tab = open_at(48, night_number: 2)
   is_playing = each(true, false)
   if is_playing { tab.click("Play") }
   for choice in ["Start this night again", "Next night", "Previous night"] {
@@ -64,7 +64,7 @@ test "thinking better of any choice in the menu leaves the shift and its clock a
 
 test "there is no night after the last one that can be saved" {
   set_time_limit(120s)
-  tab = open_saved(`{"night_number":1000000000,"now":4320,"orders":[]}`)
+  tab = open_at(4320, night_number: 1_000_000_000)
   expect tab.is_disabled("Next night")
   tab.click("Look around")
   tab.click("Night 1000000000")

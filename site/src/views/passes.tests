@@ -1,8 +1,8 @@
-import json
 import test_tabs { BrowserTab, css, wait }
 import ../drawing/darkroom { Darkroom }
 import ../operator {
-  NoPaint, hand_over, open_paused, open_saved, play_for, skip_passes, time_on, tips_on, wait_until,
+  NoPaint, hand_over, log_on, open_at, open_paused, open_saved, play_for, skip_passes, time_on,
+  tips_on, wait_until,
 }
 import ../rules/night
 import ../rules/tally { Tally }
@@ -86,7 +86,7 @@ fn expect_give_to_floe(tab: BrowserTab, stars: Str, lost: Int) {
 
 test "a Give's tip keeps up with the clock while the button has the focus" {
   set_time_limit(120s)
-  tab = open_saved(`{"night_number":1,"now":95,"orders":[]}`)
+  tab = open_at(95)
   tab.set_frame_rate(12)
   tab.click("Play")
   wait_until(tab, "22:08:00")
@@ -102,7 +102,7 @@ test "a Give's tip keeps up with the clock while the button has the focus" {
 
 test "a Give's tip keeps up with the clock while the mouse rests on the button" {
   set_time_limit(120s)
-  tab = open_saved(`{"night_number":1,"now":80,"orders":[]}`)
+  tab = open_at(80)
   tab.set_frame_rate(12)
   tab.click("Play")
   tab.hover(css(".of-floe .give"))
@@ -123,7 +123,7 @@ test "on every tick, a Give's stars and tip are what pressing it then would come
   is_by_mouse = watch.night.number % 2 == 0
   pass = watch.night.passes[1]
   watch.advance_to(pass.rises)
-  tab = open_saved(json.encode(watch.progress()))
+  tab = open_at(watch.now(), night_number: watch.night.number)
   tab.set_frame_rate(12)
   tab.click("Play")
   give = css(".of-{pass.satellite.name} .give")
@@ -149,8 +149,7 @@ test "on every tick, a Give's stars and tip are what pressing it then would come
 
 test "on another night, after other orders, a pass given far ahead scores what its button said" {
   set_time_limit(120s)
-  orders = `[{"tick":50,"order":{"give":1}},{"tick":90,"order":"jam"},{"tick":130,"order":"free"}]`
-  tab = open_saved("\{\"night_number\":7,\"now\":140,\"orders\":{orders}}")
+  tab = open_at(140, orders: [(50, :give(1)), (90, :jam), (130, :free)], night_number: 7)
   for _ in 0..2 { tab.click("Later passes") }
   (before, gain) = (forecast_on(tab), stars_in(tab, ".pass:last-of-type .give b"))
   tab.click(css(".pass:last-of-type .give"))
@@ -162,10 +161,7 @@ test "on another night, after other orders, a pass given far ahead scores what i
 fn waiting_on(tab: BrowserTab) -> List<Text> { tab.texts(css(".waiting > div")) }
 
 fn handovers_logged(tab: BrowserTab) -> List<Text> {
-  tab.texts(css(".log td"))
-    .chunks(4)
-    .map(cells => cells.join(" | "))
-    .filter(line => line.contains("hand over"))
+  log_on(tab).filter(line => line.contains("hand over"))
 }
 
 test "a row names its handover and marks its moment, and a reload keeps it" {

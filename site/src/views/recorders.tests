@@ -1,6 +1,6 @@
 import test_tabs { BrowserTab, css, wait }
 import ../drawing/darkroom { Darkroom }
-import ../operator { NoPaint, open_paused, open_saved, play_for, skip_passes }
+import ../operator { NoPaint, open_at, open_paused, play_for, skip_passes }
 
 with test_tabs, Darkroom = NoPaint {}
 
@@ -84,7 +84,7 @@ test "a file that is cleared while it is being moved leaves the queue in order" 
 
 test "after dawn, a queue is still listed but offers no move" {
   set_time_limit(120s)
-  tab = open_saved(`{"night_number":1,"now":4320,"orders":[]}`)
+  tab = open_at(4320)
   tab.click("Look around")
   expect queue_of(tab, "petrel") == ["Halcyon Bay", "Tolla Reef", "Port Sable"]
   expect tab.count("Move Halcyon Bay") == 0

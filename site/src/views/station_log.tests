@@ -1,6 +1,6 @@
 import test_tabs { css }
 import ../drawing/darkroom { Darkroom }
-import ../operator { NoPaint, open_paused, play_for }
+import ../operator { NoPaint, log_on, open_paused, play_for }
 
 with test_tabs, Darkroom = NoPaint {}
 
@@ -10,7 +10,7 @@ test "the log lists requests and orders, with the newest first" {
   play_for(tab, 2s)
   tab.click(css(".pass.of-ember .give"))
   tab.click("Jam the dish")
-  expect tab.texts(css(".log td"))[..12].chunks(4).map(cells => cells.join(" | ")) == [
+  expect log_on(tab)[..3] == [
     "22:05 | Dish | Order | Jammed",
     "22:05 | Ember | Order | Given its 22:13 pass",
     "22:04 | Petrel | Repeat | Amber Shoals: 1–2, 7–11, 14, 19–20, 22, 28, 32, 34, 37, 45–46, 54",
@@ -25,5 +25,5 @@ test "a new night's log opens at its newest lines" {
   tab.click("Next night")
   tab.click("Start night 2")
   tab.click("Jam the dish")
-  expect tab.texts(css(".log td"))[..4] == ["22:04", "Dish", "Order", "Jammed"]
+  expect log_on(tab)[0] == "22:04 | Dish | Order | Jammed"
 }

@@ -1,8 +1,9 @@
 import test_tabs { BoundingBox, css, wait }
 import ./drawing/darkroom { Darkroom }
 import ./operator {
-  NoPaint, is_inside, open_on_phone, open_paused, shows_in_dialog, skip_passes, time_on,
+  NoPaint, is_inside, open_at, open_on_phone, open_paused, shows_in_dialog, skip_passes, time_on,
 }
+import ./rules/shifts { at }
 
 // `stet eval` uses this line too, so it leaves the real darkroom in place for screenshots.
 with test_tabs
@@ -87,6 +88,15 @@ test "an overflow is announced once, when the time that was predicted has come"
   expect tab.has_text(css(".toast"), "Ember's recorder overflowed, and Tinder Flats is lost.")
   tab.reload()
   expect tab.count(css(".toast")) == 0
+}
+
+test "pictures that are lost in one skip share one alarm" with Darkroom = NoPaint {} {
+  set_time_limit(120s)
+  tab = open_at(at(60 + 45, second: 50))
+  skip_passes(tab, 1)
+  expect time_on(tab) == "00:19:20" and tab.count(css(".toast")) == 1
+  expect tab.is_visible("2 pictures were lost to full recorders.")
+  expect tab.texts(css(".gallery header p")) == ["10 home and 3 lost so far"]
 }
 
 test "the console survives an operator who presses things at random" with Darkroom = NoPaint {} {

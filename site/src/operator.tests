@@ -74,6 +74,9 @@ pub fn hand_over(tab: BrowserTab, satellite: Str, choice: Str) {
 
 pub fn time_on(tab: BrowserTab) -> Text { tab.texts(role(:timer)).join("") }
 
+pub fn heading_on(tab: BrowserTab) -> Text { tab.texts(css(".dish-panel h2")).join("") }
+pub fn outlook_on(tab: BrowserTab) -> Text { tab.texts(css(".outlook")).join("") }
+
 // At the lowest speed, a real second is six ticks.
 pub fn play_for(tab: BrowserTab, time: Duration) {
   tab.click("Play")

@@ -1,7 +1,8 @@
 import test_tabs { BrowserTab, css, wait }
 import ../drawing/darkroom { Darkroom }
 import ../operator {
-  NoPaint, open_at, open_on_phone, open_paused, shows_in_dialog, skip_passes, time_on,
+  NoPaint, hand_over, heading_on, open_at, open_on_phone, open_paused, outlook_on, shows_in_dialog,
+  skip_passes, time_on,
 }
 
 with test_tabs, Darkroom = NoPaint {}
@@ -21,6 +22,24 @@ test "the report adds up to the night's totals, and leads to the next night" {
   expect totals == [36, 7, 13, 48]
   tab.click("Next night")
   expect tab.is_visible("Night 2") and time_on(tab) == "22:04:00" and tab.count(css("dialog")) == 0
+}
+
+// README.md gives this night as its example.
+test "one handover beats the autopilot, and trying again forgets it" {
+  set_time_limit(120s)
+  tab = open_at(each(48, 107))
+  expect tab.texts(css(".scores dd"))[1] == "48★"
+  hand_over(tab, "Floe", "22:09")
+  expect tab.texts(css(".scores dd"))[1] == "52★" and tab.count(css(".waiting")) == 1
+  while time_on(tab) != "04:00:00" { skip_passes(tab, 1) }
+  expect tab.texts(css(".final-score, .verdict")) == ["52★", "You beat the autopilot by 4★."]
+  expect heading_on(tab) == "The shift is over"
+  expect outlook_on(tab) == "In the end: 37 home, 6 lost to overflow, 13 still on board"
+  tab.click("Try it again")
+  expect tab.is_visible("Night 1") and time_on(tab) == "22:04:00"
+  expect tab.count(css(".waiting")) == 0 and tab.texts(css(".scores dd"))[1] == "48★"
+  wait(2s)
+  expect time_on(tab) == "22:05:00"
 }
 
 fn expect_the_result_in_view(tab: BrowserTab) {

@@ -1,8 +1,11 @@
 import test_tabs { BrowserTab, css }
 import ../drawing/darkroom { Darkroom }
 import ../drawing/space { Bearing }
-import ../operator { NoPaint, open_at, open_paused, play_for, skip_passes, time_on, wait_until }
+import ../operator {
+  NoPaint, heading_on, open_at, open_paused, outlook_on, play_for, skip_passes, time_on, wait_until,
+}
 import ../rules/night { Night, handover }
+import ../rules/shifts { at }
 
 with test_tabs, Darkroom = NoPaint {}
 
@@ -47,7 +50,39 @@ test "a jammed dish stays put until it is freed" {
   expect tab.is_visible("Locked on Petrel")
 }
 
-fn heading_on(tab: BrowserTab) -> Text { tab.texts(css(".dish-panel h2")).join("") }
+test "a dish that is freed says so, and has to turn before it locks on again" {
+  set_time_limit(120s)
+  tab = open_paused()
+  tab.click("Jam the dish")
+  play_for(tab, 2s)
+  expect time_on(tab) == "22:05:00"
+  expect outlook_on(tab)
+    == "If the dish stays jammed: 0 home, 30 lost to overflow, 26 still on board"
+  tab.click("Free the dish")
+  expect heading_on(tab) == "Freed"
+  expect outlook_on(tab) == "By 04:00 on this plan: 36 home, 7 lost to overflow, 13 still on board"
+  tab.set_frame_rate(12)
+  tab.click("Play")
+  for (time, heading) in [
+    ("22:05:05", "Turning to Petrel"), ("22:05:25", "Turning to Petrel"),
+    ("22:05:30", "Locked on Petrel"),
+  ] {
+    wait_until(tab, time)
+    expect heading_on(tab) == heading
+  }
+}
+
+test "the dish waits at the horizon for a satellite to rise, and hears nothing yet" {
+  tab = open_at(at(43, second: 30))
+  expect heading_on(tab) == "Waiting for Barley to rise" and tab.count(css(".beam")) == 0
+  expect tab.texts(css(".instruments dd")) == ["144°", "5°", "Rain", "0%"]
+}
+
+test "light rain and heavy rain have their own names" {
+  set_time_limit(120s)
+  (now, weather) = each((at(30), "Drizzle"), (at(2 * 60 + 20), "Downpour"))
+  expect open_at(now).texts(css(".instruments dd"))[2] == weather
+}
 
 test "a satellite with no files isn't said to be sending into a jam" {
   set_time_limit(120s)
@@ -93,6 +128,11 @@ test "the dish is shown hearing a satellite until it sets, and no longer" {
   expect heading_on(tab) == if has_set { "{name} has set" } else { "Locked on {name}" }
   expect (tab.texts(css(".signal")) == ["0%"]) == has_set
     and (tab.count(css(".beam")) == 0) == has_set
+}
+
+test "a satellite that sets with an empty recorder is still said to have nothing left" {
+  tab = open_at(Night(1).passes[0].sets())
+  expect heading_on(tab) == "Petrel has nothing left to send" and tab.count(css(".beam")) == 0
 }
 
 test "the clock hurries under an empty sky, and slows down before the next pass" {

@@ -3,6 +3,7 @@ import ../drawing/darkroom { Darkroom }
 import ../operator {
   NoPaint, log_on, open_at, open_on_phone, open_paused, play_for, skip_passes, time_on,
 }
+import ../rules/shifts { at }
 
 with test_tabs, Darkroom = NoPaint {}
 
@@ -43,6 +44,19 @@ test "before its first request, a file says what it is waiting for" {
   tab.click("Open Mako Strait")
   expect tab.texts(css("dialog .uplink"))
     == ["Missing pieces are requested once the whole file has been sent."]
+}
+
+test "a file that is opened says whether it is on board or home" {
+  set_time_limit(120s)
+  (now, place, received, buttons) = each(
+    (at(4), "On board Petrel", "36 received", 1),
+    (at(7), "Home from Petrel", "54 received", 0),
+  )
+  tab = open_at(now)
+  tab.click("Open Amber Shoals")
+  expect tab.texts(css("dialog header p")) == [place]
+  expect tab.texts(css("dialog li"))[0] == received
+  expect tab.count(css("dialog button", text: "Request now")) == buttons
 }
 
 test "Request now shows at once while paused, and survives a reload" {

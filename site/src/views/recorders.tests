@@ -1,6 +1,7 @@
 import test_tabs { BrowserTab, css, wait }
 import ../drawing/darkroom { Darkroom }
 import ../operator { NoPaint, open_at, open_paused, play_for, skip_passes }
+import ../rules/shifts { at }
 
 with test_tabs, Darkroom = NoPaint {}
 
@@ -68,6 +69,16 @@ test "a recorder that the plan keeps safe says how long it would last by itself"
   expect tab.texts(css(".of-barley .used")) == ["216 / 260 MB"]
   expect tab.texts(css(".of-barley .prediction > *"))
     == ["No overflow ahead on this plan", "Without the dish, overflows at 01:27"]
+}
+
+test "a recorder that would last until dawn without the dish says so" {
+  set_time_limit(120s)
+  tab = open_at(at(5 * 60 + 25))
+  for (name, used) in [("petrel", "204 / 240 MB"), ("floe", "270 / 360 MB")] {
+    expect tab.texts(css(".of-{name} .used")) == [used]
+    expect tab.texts(css(".of-{name} .prediction > *"))
+      == ["No overflow ahead on this plan", "It has room for the rest of the night"]
+  }
 }
 
 test "a file that is cleared while it is being moved leaves the queue in order" {

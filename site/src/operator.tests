@@ -6,7 +6,7 @@ import test_tabs {
 }
 import ./drawing/darkroom { Darkroom }
 import ./rules/fleet { Satellite }
-import ./rules/night { handover }
+import ./rules/night { shift_start }
 import ./rules/progress { Progress }
 import ./rules/shifts { timed_orders }
 import ./rules/station { Order }
@@ -26,7 +26,7 @@ pub fn open_at(now: Int, orders: [(Int, Order)] = [], night_number: Int = 1) -> 
 }
 
 // Opens the first night on a touch screen, paused at this tick.
-pub fn open_on_phone(width: Int, height: Int, now: Int = handover) -> BrowserTab {
+pub fn open_on_phone(width: Int, height: Int, now: Int = shift_start) -> BrowserTab {
   tab = open_blank_tab()
   tab.add_touch_screen()
   tab.resize(width, height)

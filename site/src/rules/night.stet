@@ -7,7 +7,7 @@ import ./subjects
 import ./ticks { per_minute }
 
 // The operator takes over a little way into the night, when the first pass has begun.
-pub const handover = 4 * per_minute
+pub const shift_start = 4 * per_minute
 pub const dawn = 6 * ticks.per_hour
 pub const last_night = 1_000_000_000
 

@@ -47,15 +47,20 @@ pub fn Plan.goal(self, passes: [Pass], tick: Int) -> Int? {
 
 // Returns a tick until which giving this pass could be put off, and still do just what it would
 // now. That is never past a handover, since whichever comes later outranks the other.
-pub fn Plan.takes_effect(self, passes: [Pass], id: Int, now: Int, ahead: [Ending]) -> Int {
+pub fn Plan.give_can_wait_until(self, passes: [Pass], id: Int, now: Int, ahead: [Ending]) -> Int {
   claim result >= now
 
-  is_near_at = max(now, passes[id].rises - lead_ticks)
-  next = ahead.first_where(ending => ending.outcome == :happens) else return is_near_at
-  latest = max(now, next.last_chance())
+  comes_near = max(now, passes[id].rises - lead_ticks)
+  next = ahead.first_where(ending => ending.outcome == :happens) else return comes_near
+  last_chance = max(now, next.last_chance())
 
-  // A pass that already has priority gains nothing from the order before then.
-  if @is_contested(passes, id, now, []) { min(is_near_at, latest) } else { latest }
+  // If the plan already favors the pass, a Give changes nothing before that handover.
+  if @already_favors(passes, id, now) { last_chance } else { min(comes_near, last_chance) }
+}
+
+// Returns whether this pass would keep the dish until it sets, if no handover came.
+fn Plan.already_favors(self, passes: [Pass], id: Int, now: Int) -> Bool {
+  not @is_contested(passes, id, now, ahead: [])
 }
 
 spec fn Plan.after_giving(self, id: Int) -> Plan {
@@ -73,7 +78,7 @@ pub proof fn giving_changes_nothing_sooner(
   tick: Int,
 ) {
   require 0 <= id < passes.size and now <= tick
-  claim if plan.takes_effect(passes, id, now, ahead) returns first and tick < first {
+  claim if plan.give_can_wait_until(passes, id, now, ahead) returns first and tick < first {
     plan.after_giving(id).goal(passes, tick) == plan.goal(passes, tick)
   }
 }

@@ -5,7 +5,7 @@ import ./forecast { foresee }
 import ./handovers { Handover }
 import ./history { are_in_order, played }
 import ./journal { is_request_for }
-import ./night { Night, dawn, handover, last_night }
+import ./night { Night, dawn, last_night, shift_start }
 import ./progress { Progress }
 import ./station { Order, Station, TimedOrder }
 
@@ -18,7 +18,7 @@ pub type Watch {
 }
   // The live station is always just what its orders add up to, as the forecast's is.
   claim played(@night, @orders, @station.now()) == @station
-  claim are_in_order(@orders, @station.now()) and handover <= @station.now() <= dawn
+  claim are_in_order(@orders, @station.now()) and shift_start <= @station.now() <= dawn
   claim @station.has_kept_up_with(@night)
   // So a watch follows from its progress, and holds only what an operator could have done.
   claim 1 <= @night.number <= last_night and @night == Night(@night.number)
@@ -59,7 +59,7 @@ spec fn is_still_wanted(planned: Handover, orders: [TimedOrder]) -> Bool {
 // Whatever `is_allowed` says, the log never has an order that is outside the shift, or that names
 // something which isn't there.
 spec fn makes_sense(timed: TimedOrder, night: Night) -> Bool {
-  handover <= timed.tick < dawn and match timed.order {
+  shift_start <= timed.tick < dawn and match timed.order {
     :give(id) | :cancel(id) => 0 <= id < night.passes.size
     :hand_over(planned) => night.passes.get(planned.pass) is some(pass) and match planned.cue {
       :at(tick) => tick > timed.tick and pass.is_up(tick)
@@ -75,7 +75,7 @@ spec fn makes_sense(timed: TimedOrder, night: Night) -> Bool {
 // Orders are given during the shift, about a pass that hasn't set or the files of one recorder.
 // A file that is home counts, since one can be cleared while it is being dragged.
 fn is_allowed(order: Order, night: Night, station: Station) -> Bool {
-  handover <= station.now() < dawn and match order {
+  shift_start <= station.now() < dawn and match order {
     :give(id) => night.passes.get(id) is some(pass) and station.now() < pass.sets()
     :reorder(satellite, id, before) => station.recorder(satellite).file(id) is not none
       and station.recorder(satellite).file(before else id) is not none
@@ -111,12 +111,12 @@ pub fn sending_to_nobody(night: Night, station: Station) -> Satellite? {
 
 pub fn Watch.new(number: Int) -> Watch {
   require 1 <= number <= last_night
-  claim result.night == Night(number) and result.now() == handover and result.orders.is_empty()
+  claim result.night == Night(number) and result.now() == shift_start and result.orders.is_empty()
 
   night = Night(number)
   Watch {
-    station: Station.replay(night, [], handover),
-    previous_aim: Station.replay(night, [], handover - 1).dish.aim(),
+    station: Station.replay(night, [], shift_start),
+    previous_aim: Station.replay(night, [], shift_start - 1).dish.aim(),
     night,
   }
 }
@@ -134,7 +134,7 @@ pub fn Watch.resume(progress: Progress) -> Watch? {
   for done, timed in progress.orders {
     invariant watch.orders == progress.orders[..done]
       and watch.night.number == progress.night_number
-    invariant watch.now() == if done == 0 { handover } else { progress.orders[done - 1].tick }
+    invariant watch.now() == if done == 0 { shift_start } else { progress.orders[done - 1].tick }
 
     watch.advance_to(timed.tick)
     if watch.now() != timed.tick or not watch.order(timed.order) { return none }

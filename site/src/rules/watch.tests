@@ -38,15 +38,19 @@ fn expect_as_promised(take watch: Watch, order: Order, tick: Int) {
 }
 
 fn expect_give_as_promised(watch: Watch, pass: Pass) {
-  tick =
-    watch.station.plan.takes_effect(watch.night.passes, pass.id, watch.now(), endings_ahead(watch))
+  tick = watch.station.plan.give_can_wait_until(
+    watch.night.passes,
+    pass.id,
+    watch.now(),
+    endings_ahead(watch),
+  )
   expect_as_promised(watch, :give(pass.id), tick)
 }
 
 test "a Give that a handover will outrank does what its button says" {
   var watch = Watch(1)
   expect watch.order(to_floe(each(Cue.at(108), Cue.when_empty(0))))
-  watch.advance_to(each(handover, 107, 108, 129))
+  watch.advance_to(each(shift_start, 107, 108, 129))
   expect_give_as_promised(watch, watch.night.passes[each(0, 1, 2)])
 }
 
@@ -92,7 +96,7 @@ test "each row is right about its handover, and about having priority" (number: 
 test "the dish glides from where it pointed one tick ago" {
   var watch = Watch(1)
   track = watch.night.passes[0]
-  expect watch.previous_aim == track.aim_at(handover - 2)
+  expect watch.previous_aim == track.aim_at(shift_start - 2)
   watch.advance_to(60)
   expect watch.previous_aim == track.aim_at(58) and watch.station.dish.aim() == track.aim_at(59)
 }
@@ -107,7 +111,7 @@ test "any shift comes back from its saved text" (number: u32, whims: Whims) {
 test "progress that a shift could have made opens" {
   expect Watch.resume(Progress {}) == Watch(1)
   expect Watch.resume(Progress { night_number: last_night, now: dawn }) is not none
-  expect opens([(handover, :jam), (handover, :free), (dawn - 1, :jam)])
+  expect opens([(shift_start, :jam), (shift_start, :free), (dawn - 1, :jam)])
   expect opens([(60, :reorder(:floe, 11, 9)), (157, :give(0)), (157, :give(19))])
 
   // Picture 0 is home by then, as it may be by the end of a drag.
@@ -116,13 +120,13 @@ test "progress that a shift could have made opens" {
 
 test "progress that no shift could have made is refused" {
   expect Watch.resume(Progress { night_number: each(0, last_night + 1, Int.max_value()) }) is none
-  expect not opens([], now: each(handover - 1, dawn + 1))
+  expect not opens([], now: each(shift_start - 1, dawn + 1))
 }
 
 test "a save is refused if an order is out of its time" {
-  expect not opens([(handover + 1, :jam)], now: handover)
+  expect not opens([(shift_start + 1, :jam)], now: shift_start)
   expect not opens([(70, :jam), (60, :free)])
-  expect not opens([(each(-5, handover - 1, dawn), :jam)])
+  expect not opens([(each(-5, shift_start - 1, dawn), :jam)])
 }
 
 test "a save is refused if the operator couldn't have given one of its orders" {
@@ -131,15 +135,15 @@ test "a save is refused if the operator couldn't have given one of its orders" {
   not_yet_taken = night.pictures[night.pictures.size - 1]
   expect not opens([
     each(
-      (handover, Order.give(20)),
-      (handover, Order.give(-1)),
+      (shift_start, Order.give(20)),
+      (shift_start, Order.give(-1)),
       (158, Order.give(0)),
-      (handover, Order.reorder(:floe, 0, 999)),
-      (handover, Order.reorder(:floe, 0, none)),
-      (handover, Order.reorder(:floe, 9, 0)),
-      (handover, Order.reorder(not_yet_taken.satellite, not_yet_taken.id, none)),
+      (shift_start, Order.reorder(:floe, 0, 999)),
+      (shift_start, Order.reorder(:floe, 0, none)),
+      (shift_start, Order.reorder(:floe, 9, 0)),
+      (shift_start, Order.reorder(not_yet_taken.satellite, not_yet_taken.id, none)),
       (lost.taken_at + 1, Order.reorder(lost.satellite, lost.id, none)),
-      (handover, Order.free),
+      (shift_start, Order.free),
     ),
   ])
   expect not opens([(60, :jam), (70, :jam)])

@@ -4,7 +4,7 @@ import ../drawing/space { Bearing }
 import ../operator {
   NoPaint, heading_on, open_at, open_paused, outlook_on, play_for, skip_passes, time_on, wait_until,
 }
-import ../rules/night { Night, handover }
+import ../rules/night { Night, shift_start }
 import ../rules/shifts { at }
 
 with test_tabs, Darkroom = NoPaint {}
@@ -162,12 +162,12 @@ test "the dish is drawn pointing along the beam" {
 
 // Returns the moment, in the first 30 nights, at which a satellite is drawn highest.
 fn highest_moment() -> (Int, Int) {
-  var best = (1, handover), top = 1000.0
+  var best = (1, shift_start), top = 1000.0
   for number in 1..=30 {
     for pass in Night(number).passes {
       for place, aim in pass.track {
         y = Bearing.of(aim).on_screen().y
-        if y < top and pass.rises + place >= handover {
+        if y < top and pass.rises + place >= shift_start {
           (best, top) = ((number, pass.rises + place + 1), y)
         }
       }

@@ -116,9 +116,10 @@ view WaitingHandover(pass: Pass, ending: Ending) {
 
 view GiveButton(pass: Pass) {
   // The order does nothing until then, so there is no need to forecast on every tick.
-  live takes_effect =
-    shift.station.plan.takes_effect(shift.tonight.passes, pass.id, shift.now, shift.endings_ahead)
-  live outcome = shift.what_if(TimedOrder { tick: @takes_effect, order: :give(pass.id) })
+  live can_wait_until = shift.station.plan.give_can_wait_until(
+    shift.tonight.passes, pass.id, shift.now, shift.endings_ahead,
+  )
+  live outcome = shift.what_if(TimedOrder { tick: @can_wait_until, order: :give(pass.id) })
   live losses =
     "Pictures lost by dawn: {@outcome.lost} if you do, {shift.expected.lost} if you don't"
 

@@ -24,8 +24,8 @@ with Darkroom = Painter {}
 
 // Pieces are sent and requested, and files are moved, only in the functions whose claims say how.
 claim never uses Recorder.send except [Station.listen]
-claim never uses Recorder.request_repeat except [Station.request_repeats]
-claim never uses Recorder.request_file except [Station.request_now]
+claim never uses Recorder.request_automatically except [Station.request_automatically]
+claim never uses Recorder.request_for_operator except [Station.request_for_operator]
 claim never uses Recorder.reorder except [Station.obey]
 
 view Page() {

@@ -89,8 +89,9 @@ pub fn Pieces.runs_of(self, state: Piece) -> List<Run> {
   runs
 }
 
-// Makes a repeat request if one is due, and returns the runs that it names.
-pub fn Pieces.request_repeat(edit self) -> List<Run>? {
+// Marks the missing pieces as requested if a request is due, whoever makes it, and returns the runs
+// that it names.
+pub fn Pieces.mark_requested(edit self) -> List<Run>? {
   claim (result is not none) == old @needs_request()
   claim @states.size == old @states.size
   claim every at in 0..@states.size { (@states[at] == :received) == (old @states[at] == :received) }

@@ -7,7 +7,7 @@ fn sent(pattern: Str) -> Pieces {
 
 fn request_for(pattern: Str) -> Text? {
   var pieces = sent(pattern)
-  describe_runs(try pieces.request_repeat())
+  describe_runs(try pieces.mark_requested())
 }
 
 expect request_for("##.###...#") == "3, 7–9"
@@ -19,17 +19,17 @@ expect request_for("") is none
 test "nothing is requested until the whole file has been sent once" {
   var pieces = Pieces(3)
   pieces.send(false)
-  expect pieces.request_repeat() is none
+  expect pieces.mark_requested() is none
   expect pieces.states == [:missing, :unsent, :unsent]
 }
 
 test "a piece that is lost twice is requested twice" {
   var pieces = sent("#..#")
-  _ = pieces.request_repeat()
+  _ = pieces.mark_requested()
   pieces.send(true)
-  expect pieces.request_repeat() is none
+  expect pieces.mark_requested() is none
   pieces.send(false)
-  expect pieces.request_repeat() == [Run { first: 2, last: 2 }]
+  expect pieces.mark_requested() == [Run { first: 2, last: 2 }]
   expect not pieces.is_complete()
   pieces.send(true)
   expect pieces.is_complete()

@@ -148,25 +148,23 @@ pub spec fn Recorder.is_after_making(self, request: Request, before: Recorder) -
   }
 }
 
-// Makes a repeat request for the first file that needs one.
-pub fn Recorder.request_repeat(edit self) -> Request? {
+// Makes the station's own repeat request, which is for the first file that needs one.
+pub fn Recorder.request_automatically(edit self) -> Request? {
   claim (result is none) == every file in old @queue { not file.pieces.needs_request() }
   claim if result is none { @queue == old @queue }
   claim if result is some(request) { @taken.has(request.picture) }
   claim @queue.size == old @queue.size
   claim if result is some(request) { @is_after_making(request, old self) }
 
-  at = try @queue.find_where(file => file.pieces.needs_request())
-  runs = try @queue[at].pieces.request_repeat()
-  Request { picture: @queue[at].picture, runs }
+  @request_at(try @queue.find_where(file => file.pieces.needs_request()))
 }
 
 pub fn Recorder.needs_request_for(self, id: Int) -> Bool {
   @queue.any(file => file.picture.id == id and file.pieces.needs_request())
 }
 
-// Makes a repeat request for this picture's file, if it needs one.
-pub fn Recorder.request_file(edit self, id: Int) -> Request? {
+// Makes the repeat request of Request now, which is for this picture's file if it needs one.
+pub fn Recorder.request_for_operator(edit self, id: Int) -> Request? {
   claim (result is not none) == old @needs_request_for(id)
   claim if result is some(request) {
     request.picture.id == id and @taken.has(request.picture) and @is_after_making(request, old self)
@@ -174,8 +172,11 @@ pub fn Recorder.request_file(edit self, id: Int) -> Request? {
     @queue == old @queue
   }
 
-  at = try @queue.find_where(file => file.picture.id == id and file.pieces.needs_request())
-  runs = try @queue[at].pieces.request_repeat()
+  @request_at(try @queue.find_where(file => file.picture.id == id and file.pieces.needs_request()))
+}
+
+fn Recorder.request_at(edit self, at: Size) -> Request? {
+  runs = try @queue[at].pieces.mark_requested()
   Request { picture: @queue[at].picture, runs }
 }
 

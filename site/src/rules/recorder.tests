@@ -36,9 +36,9 @@ test "one missing piece keeps a whole file on board until it has been sent again
 
   // The satellite goes on to the next file until it hears the request.
   expect recorder.send(true) == 2
-  expect recorder.request_repeat()
+  expect recorder.request_automatically()
     == Request { picture: picture(1), runs: [Run { first: 6, last: 6 }] }
-  expect recorder.request_repeat() is none
+  expect recorder.request_automatically() is none
   expect recorder.send(true) == 1
   expect recorder.clear_finished() == picture(1)
   expect recorder.used() == 24 and ids(recorder.cleared) == [1]
@@ -47,6 +47,6 @@ test "one missing piece keeps a whole file on board until it has been sent again
 test "an empty recorder has nothing to do" {
   var recorder = holding(0)
   expect recorder.send(true) is none
-  expect recorder.request_repeat() is none
+  expect recorder.request_automatically() is none
   expect recorder.clear_finished() is none
 }

@@ -189,13 +189,13 @@ pub fn Station.obey(edit self, order: Order) {
       @waiting.push(planned)
     }
     :cancel(pass) => @waiting.retain(other => other.pass != pass)
-    :request(id) => @request_now(id)
+    :request(id) => @request_for_operator(id)
   }
 }
 
-fn Station.request_now(edit self, id: Int) {
+fn Station.request_for_operator(edit self, id: Int) {
   satellite = @in_contact() else return
-  request = @recorders[Int(satellite)].request_file(id) else return
+  request = @recorders[Int(satellite)].request_for_operator(id) else return
   @journal.push(Entry { tick: @now(), event: :requested(request) })
 }
 
@@ -420,7 +420,7 @@ fn Station.listen(edit self, night: Night, pass: Pass, tick: Int) {
 
   // Repeat requests go up when a contact begins, and once a minute after that.
   if is_served and (tick - @dish.current.from) % ticks.per_minute == 0 {
-    @request_repeats(pass.satellite, tick)
+    @request_automatically(pass.satellite, tick)
   }
 
   for slot in 0..signal.pieces_per_tick {
@@ -430,13 +430,13 @@ fn Station.listen(edit self, night: Night, pass: Pass, tick: Int) {
   }
 }
 
-fn Station.request_repeats(edit self, satellite: Satellite, tick: Int) {
+fn Station.request_automatically(edit self, satellite: Satellite, tick: Int) {
   claim @has_controls_of(old self) and @has_pieces_of(old self) and @has_pictures_of(old self)
   claim if @dish.activity() == :serving(satellite) { @has_asked_rightly_since(old self) }
   claim @has_asked_fully_since(old self, satellite) and @has_dated_entries_since(old self, tick)
   claim @recorder(satellite).has_marked_the_holes_of(old @recorder(satellite))
 
-  while @recorders[Int(satellite)].request_repeat() is some(request) {
+  while @recorders[Int(satellite)].request_automatically() is some(request) {
     invariant @recorders[Int(satellite)].queue.size == old @recorder(satellite).queue.size
     invariant every at, file in old @recorder(satellite).queue {
       @recorders[Int(satellite)].queue[at] == file

@@ -16,7 +16,6 @@ pub spec fn with_latest(given: [Int], id: Int) -> [Int] {
 }
 
 pub fn Plan.give(edit self, id: Int) {
-  claim @given.last() == id
   claim @given == with_latest(old @given, id)
 
   @given.retain(other => other != id)

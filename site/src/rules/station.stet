@@ -144,8 +144,11 @@ pub fn Station.obey(edit self, order: Order) {
 
   // Only an order to jam or free moves the jam, and only an order to give changes the plan.
   claim @is_jammed == (order == :jam or (old @is_jammed and order != :free))
-  claim if order is :give(pass) { @plan.given.last() == pass } else { @plan == old @plan }
-  claim if order is :give(pass) { @plan.given == with_latest(old @plan.given, pass) }
+  claim if order is :give(pass) {
+    @plan.given == with_latest(old @plan.given, pass)
+  } else {
+    @plan == old @plan
+  }
 
   // A new handover goes last, in place of its pass's old one. Only that and Cancel drop one.
   claim @waiting == match order {

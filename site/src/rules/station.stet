@@ -85,11 +85,6 @@ pub fn Station.replay(night: Night, orders: [TimedOrder], until: Int) -> Station
 pub fn Station.now(self) -> Int { @dish.current.until }
 pub fn Station.recorder(self, satellite: Satellite) -> read Recorder { @recorders[Int(satellite)] }
 
-// Returns the satellite that a request would reach. A jam counts from when it is ordered.
-pub fn Station.in_contact(self) -> Satellite? {
-  if not @is_jammed and @dish.activity() is :serving(satellite) { satellite } else { none }
-}
-
 // Returns the pictures that are whole on the ground, in the order that they got there.
 pub fn Station.pictures_home(self) -> List<Picture> {
   claim every satellite: Satellite {
@@ -176,7 +171,7 @@ pub fn Station.obey(edit self, order: Order) {
       is_after_moving(@recorder(satellite).queue, old @recorder(satellite).queue, id, before)
     } else if not (order is :request(id)
         and (old self).can_request(id)
-        and @in_contact() == satellite) {
+        and @dish.activity() == :serving(satellite)) {
       @recorder(satellite).queue == old @recorder(satellite).queue
     }
   }
@@ -196,8 +191,11 @@ pub fn Station.obey(edit self, order: Order) {
   }
 }
 
+// An order doesn't come with the night's passes, so it is for the watch to refuse a request to a
+// satellite that has just set.
 fn Station.request_for_operator(edit self, id: Int) {
-  satellite = @in_contact() else return
+  if @is_jammed { return }
+  :serving(satellite) = @dish.activity() else return
   request = @recorders[Int(satellite)].request_for_operator(id) else return
   @journal.push(Entry { tick: @now(), event: :requested(request) })
 }

@@ -1,6 +1,6 @@
 // The operator's watch: a night, the orders that she has given, and the station that they led to.
 import ./aim { Aim }
-import ./fleet { Satellite }
+import ./contact { obstacle_to_request }
 import ./forecast { foresee }
 import ./handovers { Handover }
 import ./history { are_in_order, played }
@@ -84,29 +84,8 @@ fn is_allowed(order: Order, night: Night, station: Station) -> Bool {
     :hand_over(planned) => handovers.choices(night.passes, planned.pass, station.now()).has(planned)
     :cancel(id) => station.waiting.any(planned => planned.pass == id)
     :request(id) => night.pictures.get(id) is some(picture)
-      and can_hear(picture.satellite, night, station)
-      and station.recorder(picture.satellite).needs_request_for(id)
+      and obstacle_to_request(picture, night, station) is none
   }
-}
-
-// The dish's record is of the last tick, and the satellite may have set since.
-pub fn can_hear(satellite: Satellite, night: Night, station: Station) -> Bool {
-  station.in_contact() == satellite
-    and night.passes.any(pass => pass.satellite == satellite and pass.is_up(station.now()))
-}
-
-// Returns the satellite that is losing pieces to a jam.
-pub fn sending_to_nobody(night: Night, station: Station) -> Satellite? {
-  claim if result is some(satellite) {
-    station.is_jammed
-      and station.recorder(satellite).has_piece_due()
-      and any pass in night.passes { pass.satellite == satellite and pass.is_up(station.now()) }
-  }
-
-  if not station.is_jammed { return none }
-  pass = night.passes[try station.sender]
-  has_more = station.recorder(pass.satellite).next_to_send() is not none
-  if has_more and pass.is_up(station.now()) { pass.satellite } else { none }
 }
 
 pub fn Watch.new(number: Int) -> Watch {

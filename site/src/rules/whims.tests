@@ -1,8 +1,9 @@
 // Shifts that are worked at random, for generated tests.
+import ./contact
 import ./fleet { Satellite }
 import ./handovers
 import ./station { Order }
-import ./watch { Watch, can_hear }
+import ./watch { Watch }
 
 // What an operator might do next. The numbers pick among whatever is on the page at the time.
 pub type Whim =
@@ -37,8 +38,7 @@ pub fn order_for(whim: Whim, watch: Watch) -> Order? {
     }
     :cancel(pick) => Order.cancel((try watch.station.waiting.get(pick % 2)).pass)
     :request(pick) => {
-      satellite = try watch.station.in_contact()
-      if not can_hear(satellite, watch.night, watch.station) { return none }
+      satellite = try contact.heard(watch.night, watch.station)
       waiting = watch.station.recorder(satellite).queue.filter(file => file.pieces.needs_request())
       if waiting.is_empty() { return none }
       Order.request(waiting[pick % waiting.size].picture.id)

@@ -1,6 +1,7 @@
 // The night that the operator is working.
 import json
 import storage
+import ../rules/contact
 import ../rules/forecast
 import ../rules/progress { Progress }
 import ../rules/recorder { Download }
@@ -38,7 +39,8 @@ pub live previous_aim = @watch.previous_aim
 pub live now = @watch.now()
 pub live last_tick = @now - 1
 pub live is_over = @watch.is_over()
-pub live activity = @station.dish.activity()
+pub live last_activity = @station.dish.activity()
+pub live heard = contact.heard(@tonight, @station)
 pub live at_dawn = forecast.foresee(@tonight, @orders)
 pub live endings_ahead = forecast.endings_ahead(@at_dawn, @now)
 pub live so_far = Tally.of(@station.recorders)

@@ -1,25 +1,44 @@
 // What the dish is doing, and its instruments.
 import icons { Icon }
 import ../rules/aim { degree }
+import ../rules/contact { sending_to_nobody }
+import ../rules/fleet { Satellite }
 import ../rules/signal
-import ../rules/watch { can_hear, sending_to_nobody }
 import ../state/shift
 import ./sky { Sky }
 
-live status: Text = match shift.activity {
-  _ if shift.is_over => "The shift is over"
-  _ if sending_to_nobody(shift.tonight, shift.station) is some(satellite) =>
-    "Jammed, and {satellite.title} is sending to nobody"
-  _ if shift.station.is_jammed => "Jammed"
-  :jammed => "Freed"
-  :idle => "Empty sky, so the clock hurries"
-  :turning(satellite) => "Turning to {satellite.title}"
-  :waiting(satellite) => "Waiting for {satellite.title} to rise"
-  :serving(satellite) if shift.station.recorder(satellite).queue.is_empty() =>
-    "{satellite.title} has nothing left to send"
-  :serving(satellite) if not can_hear(satellite, shift.tonight, shift.station) =>
-    "{satellite.title} has set"
-  :serving(satellite) => "Locked on {satellite.title}"
+// The dish's last activity is a tick old, so whatever has happened since then comes first. Dawn
+// outranks a jam, because nothing is sent after it.
+live status: Text = if shift.is_over {
+  "The shift is over"
+} else if shift.station.is_jammed {
+  describe_jam()
+} else {
+  describe_free_dish()
+}
+
+fn describe_jam() -> Text {
+  satellite = sending_to_nobody(shift.tonight, shift.station) else return "Jammed"
+  "Jammed, and {satellite.title} is sending to nobody"
+}
+
+fn describe_free_dish() -> Text {
+  match shift.last_activity {
+    :jammed => "Freed"
+    :idle => "Empty sky, so the clock hurries"
+    :turning(satellite) => "Turning to {satellite.title}"
+    :waiting(satellite) => "Waiting for {satellite.title} to rise"
+    :serving(satellite) => describe_contact(satellite)
+  }
+}
+
+fn describe_contact(satellite: Satellite) -> Text {
+  // This comes first, since it is still true once the satellite has set.
+  if shift.station.recorder(satellite).queue.is_empty() {
+    return "{satellite.title} has nothing left to send"
+  }
+
+  if shift.heard == satellite { "Locked on {satellite.title}" } else { "{satellite.title} has set" }
 }
 
 pub view DishPanel() {
@@ -48,8 +67,7 @@ pub view DishPanel() {
 view Instruments() {
   live pointing = shift.station.dish.aim()
   live sender = shift.station.sender.map(id => shift.tonight.passes[id])
-  live quality = if @sender is some(pass)
-      and can_hear(pass.satellite, shift.tonight, shift.station) {
+  live quality = if @sender is some(pass) and shift.heard == pass.satellite {
     shift.tonight.quality(pass, shift.last_tick)
   } else {
     0

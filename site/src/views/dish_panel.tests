@@ -4,7 +4,7 @@ import ../drawing/space { Bearing }
 import ../operator {
   NoPaint, heading_on, open_at, open_paused, outlook_on, play_for, skip_passes, time_on, wait_until,
 }
-import ../rules/night { Night, shift_start }
+import ../rules/night { Night, dawn, shift_start }
 import ../rules/shifts { at }
 
 with test_tabs, Darkroom = NoPaint {}
@@ -133,6 +133,10 @@ test "the dish is shown hearing a satellite until it sets, and no longer" {
 test "a satellite that sets with an empty recorder is still said to have nothing left" {
   tab = open_at(Night(1).passes[0].sets())
   expect heading_on(tab) == "Petrel has nothing left to send" and tab.count(css(".beam")) == 0
+}
+
+test "at dawn the shift is over, even for a jammed dish" {
+  expect heading_on(open_at(dawn, orders: [(shift_start, :jam)])) == "The shift is over"
 }
 
 test "the clock hurries under an empty sky, and slows down before the next pass" {

@@ -1,8 +1,8 @@
 // One file in detail: its pieces, and the latest request for those that are missing.
+import ../rules/contact { obstacle_to_request }
 import ../rules/pieces { Piece, describe_runs }
 import ../rules/recorder { Download }
 import ../rules/ticks
-import ../rules/watch { can_hear }
 import ../state/shift
 import ./piece_map { PieceMap, Stars }
 import ./runs { Runs }
@@ -73,13 +73,7 @@ view Uplink(file: Download) {
 }
 
 view RequestButton(file: Download) {
-  live obstacle: Text? = if not can_hear(file.picture.satellite, shift.tonight, shift.station) {
-    "The dish isn't serving {file.picture.satellite.title}."
-  } else if not file.pieces.needs_request() {
-    "Other pieces have to be sent first."
-  } else {
-    none
-  }
+  live obstacle = obstacle_to_request(file.picture, shift.tonight, shift.station)
 
   <div class="request">
     <button
@@ -89,6 +83,10 @@ view RequestButton(file: Download) {
     >
       "Request now"
     </button>
-    if @obstacle is some(words) { <small>{words}</small> }
+    match @obstacle {
+      some(:not_heard) => <small>"The dish isn't serving {file.picture.satellite.title}."</small>
+      some(:not_ready) => <small>"Other pieces have to be sent first."</small>
+      none => {}
+    }
   </div>
 }

@@ -20,7 +20,7 @@ view RecorderCard(satellite: Satellite) {
 
   <section
     class="panel recorder of-{satellite.name}"
-    class.served={shift.activity == :serving(satellite)}
+    class.served={shift.last_activity == :serving(satellite)}
     aria-label="{satellite.title}'s recorder"
   >
     <header>

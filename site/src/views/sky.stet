@@ -3,7 +3,6 @@ import ../drawing/dish_model
 import ../drawing/space { Bearing, Vector, direction, outline }
 import ../rules/orbit { Pass }
 import ../rules/plan { lead_ticks }
-import ../rules/watch { can_hear }
 import ../state/playback
 import ../state/shift
 import ./scenery { Rain, Scenery }
@@ -41,7 +40,7 @@ view Spacecraft(pass: Pass) {
   spot = bearing.on_screen()
   quality = shift.tonight.quality(pass, shift.last_tick)
 
-  if can_hear(pass.satellite, shift.tonight, shift.station) {
+  if shift.heard == pass.satellite {
     <g class="beam" opacity={0.2 + F64(quality) / 125.0}>
       <polyline class="glow" points={outline([spot, space.center])}/>
       <polyline

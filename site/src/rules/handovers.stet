@@ -8,6 +8,22 @@ pub type Cue = at(tick: Int) | when_empty(pass: Int)
 pub data Handover { key pass: Int, cue: Cue }
 pub type Outcome = happens | lapses
 
+// A label stands alone in a list, and a phrase follows "hand over".
+pub data CueWords { label: Text, phrase: Text }
+
+pub fn Cue.in_words(self, passes: [Pass]) -> CueWords {
+  match self {
+    :at(tick) => {
+      time = ticks.clock(tick)
+      CueWords { label: time, phrase: "at {time}" }
+    }
+    :when_empty(id) => {
+      moment = "{passes[id].satellite.title} is empty"
+      CueWords { label: "When {moment}", phrase: "when {moment}" }
+    }
+  }
+}
+
 // When a handover stops waiting, and why.
 pub data Ending { tick: Int, handover: Handover, outcome: Outcome }
 

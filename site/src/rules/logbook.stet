@@ -1,7 +1,6 @@
 // The station's journal, in words.
 import fields
 import ./fleet { Picture }
-import ./handovers { Cue }
 import ./journal { Entry, Event }
 import ./night { Night }
 import ./pieces { describe_runs }
@@ -32,7 +31,7 @@ fn describe(event: Event, tonight: Night) -> (Text, Text, Text) {
     :settled(planned, outcome) => {
       verb = if outcome == :happens { "Happened" } else { "Lapsed" }
       source = tonight.passes[planned.pass].satellite.title
-      (source, "Handover", "{verb}: hand over {describe_cue(planned.cue, tonight)}")
+      (source, "Handover", "{verb}: hand over {planned.cue.in_words(tonight.passes).phrase}")
     }
   }
 }
@@ -54,19 +53,12 @@ fn describe_order(order: Order, tonight: Night) -> (Text, Text, Text) {
     :free => ("Dish", "Order", "Freed")
     :hand_over(planned) => {
       source = tonight.passes[planned.pass].satellite.title
-      (source, "Order", "Planned: hand over {describe_cue(planned.cue, tonight)}")
+      (source, "Order", "Planned: hand over {planned.cue.in_words(tonight.passes).phrase}")
     }
     :cancel(id) => {
       pass = tonight.passes[id]
       (pass.satellite.title, "Order", "Canceled: hand over to its {ticks.clock(pass.rises)} pass")
     }
     :request(id) => about(tonight.pictures[id], "Order", "repeat requested by the operator")
-  }
-}
-
-pub fn describe_cue(cue: Cue, tonight: Night) -> Text {
-  match cue {
-    :at(tick) => "at {ticks.clock(tick)}"
-    :when_empty(id) => "when {tonight.passes[id].satellite.title} is empty"
   }
 }

@@ -72,9 +72,14 @@ fn save() {
   @latest_save.set(@watch.progress())
 }
 
-// Returns how the night would end after one more order.
-pub fn what_if(extra: TimedOrder) -> Tally {
-  Tally.of(forecast.foresee(@tonight, @orders + [extra]).recorders)
+// The stars that an order would add to the forecast, and all the pictures that would then be lost.
+pub data Prospect { gain: Int, lost: Int }
+
+// This plays the whole night, so don't call it on every tick if that can be helped.
+pub fn what_if(given: Order, tick: Int) -> Prospect {
+  if_so = forecast.foresee(@tonight, @orders + [TimedOrder { tick, order: given }])
+  tally = Tally.of(if_so.recorders)
+  Prospect { gain: tally.score - @expected.score, lost: tally.lost }
 }
 
 pub fn toggle_jam() {

@@ -1,9 +1,7 @@
 // The moments at which the dish could be handed to a pass, and what each would gain or cost.
 import widgets/dialog { Dialog }
-import ../rules/handovers { Cue, Handover }
+import ../rules/handovers { Handover }
 import ../rules/orbit { Pass }
-import ../rules/station { TimedOrder }
-import ../rules/ticks
 import ../state/choosing
 import ../state/shift
 import ./gain { Gain }
@@ -11,7 +9,7 @@ import ./gain { Gain }
 pub view HandoverList(pass: Pass) {
   live title = "Hand over to {pass.satellite.title}"
   live choices = handovers.choices(shift.tonight.passes, pass.id, shift.now)
-  live gains = @choices.map(choice => gain_of(choice))
+  live gains = @choices.map(choice => shift.what_if(:hand_over(choice), shift.now).gain)
   live best = handovers.best(@gains)
 
   <Dialog aria-label={@title} on.close={choosing.close()}>
@@ -21,7 +19,7 @@ pub view HandoverList(pass: Pass) {
       for place, choice in @choices key place {
         <li>
           <button on.click={choose(choice)}>
-            <span class="cue">{label(choice.cue)}</span>
+            <span class="cue">{choice.cue.in_words(shift.tonight.passes).label}</span>
             if shift.station.waiting.has(choice) { " " <span class="badge">"Planned"</span> }
             if place == @best { " " <span class="badge success">"Best"</span> }
             " " <Gain stars={@gains[place]}/>
@@ -31,18 +29,6 @@ pub view HandoverList(pass: Pass) {
     </ul>
     <footer><button on.click={choosing.close()}>"Close"</button></footer>
   </Dialog>
-}
-
-fn gain_of(choice: Handover) -> Int {
-  shift.what_if(TimedOrder { tick: shift.now, order: :hand_over(choice) }).score
-    - shift.expected.score
-}
-
-fn label(cue: Cue) -> Text {
-  match cue {
-    :at(tick) => ticks.clock(tick)
-    :when_empty(id) => "When {shift.tonight.passes[id].satellite.title} is empty"
-  }
 }
 
 fn choose(choice: Handover) {

@@ -5,9 +5,7 @@ import widgets/tooltips { HoverCard }
 import ../rules/aim { degree }
 import ../rules/forecast
 import ../rules/handovers { Ending }
-import ../rules/logbook
 import ../rules/orbit { Group, Pass }
-import ../rules/station { TimedOrder }
 import ../rules/ticks
 import ../state/browsing
 import ../state/choosing
@@ -96,12 +94,12 @@ view PassRow(pass: Pass, group: Group) {
 
 view WaitingHandover(pass: Pass, ending: Ending) {
   // Canceling comes to the same on any tick until then, so this isn't forecast on every tick.
-  live outcome = shift.what_if(TimedOrder { tick: ending.last_chance(), order: :cancel(pass.id) })
+  live prospect = shift.what_if(:cancel(pass.id), ending.last_chance())
   live time = ticks.to_the_second(ending.tick)
 
   <div class="waiting">
     <div>
-      "Handover {logbook.describe_cue(ending.handover.cue, shift.tonight)} "
+      "Handover {ending.handover.cue.in_words(shift.tonight.passes).phrase} "
       match ending.outcome {
         :happens => <small>"Will happen at {@time}"</small>
         :lapses => <small class="lapsing">"Will lapse at {@time}"</small>
@@ -109,7 +107,7 @@ view WaitingHandover(pass: Pass, ending: Ending) {
     </div>
     <button class="small cancel" on.click={shift.order(:cancel(pass.id))}>
       "Cancel " <span class="sr-only">"the handover to {pass.satellite.title} "</span>
-      <Gain stars={@outcome.score - shift.expected.score}/>
+      <Gain stars={@prospect.gain}/>
     </button>
   </div>
 }
@@ -119,16 +117,16 @@ view GiveButton(pass: Pass) {
   live can_wait_until = shift.station.plan.give_can_wait_until(
     shift.tonight.passes, pass.id, shift.now, shift.endings_ahead,
   )
-  live outcome = shift.what_if(TimedOrder { tick: @can_wait_until, order: :give(pass.id) })
+  live prospect = shift.what_if(:give(pass.id), @can_wait_until)
   live losses =
-    "Pictures lost by dawn: {@outcome.lost} if you do, {shift.expected.lost} if you don't"
+    "Pictures lost by dawn: {@prospect.lost} if you do, {shift.expected.lost} if you don't"
 
   // A tooltip would keep the figures that it opened with, while a card follows the clock.
   <HoverCard placement={Placement { align: :center }} popup_class="losses" delay={300ms}>
     view label() {
       <button class="small give" aria-description={@losses} on.click={shift.order(:give(pass.id))}>
         "Give to {pass.satellite.title} "
-        <Gain stars={@outcome.score - shift.expected.score}/>
+        <Gain stars={@prospect.gain}/>
       </button>
     }
     {@losses}

@@ -6,6 +6,7 @@ import ../rules/fleet { Satellite }
 import ../rules/night { last_night }
 import ../rules/tally { Tally }
 import ../state/shift
+import ./dialog_title { DialogTitle }
 import ./gain { figure }
 import ./nights
 
@@ -28,8 +29,7 @@ pub view DawnReport() {
 
   if @is_open {
     <Dialog aria-label="Shift report" on.close={@is_open = false}>
-      // The focus starts here, so that the result is in view, and a held key presses nothing.
-      <h2 tabindex="-1" autofocus>"Night {shift.tonight.number} is over"</h2>
+      <DialogTitle class="title">"Night {shift.tonight.number} is over"</DialogTitle>
       <p class="final-score">"{figure(shift.so_far.score)}★"</p>
       <p class="verdict">{verdict(shift.so_far.score - shift.on_autopilot.score)}</p>
       <Results/>

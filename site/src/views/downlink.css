@@ -1,5 +1,3 @@
-h2 { outline: none; }
-
 .key-received { background: linear-gradient(135deg, #179cb4 50%, #5f9a4a 50%); }
 .key-missing { background: var(--missing); }
 .key-requested { background: var(--requested); }

@@ -26,18 +26,22 @@ pub view Downlink() {
 
   <section class="panel downlink" aria-label="Downlink">
     if @file is some(file) {
-      <FileDetail file={file}/>
+      <FileDetail file={file}>
+        view title() { <h2><FileName file={file}/></h2> }
+      </FileDetail>
     } else {
       <p class="empty">"Nothing has been sent yet."</p>
     }
   </section>
 }
 
-pub view FileDetail(file: Download, takes_focus: Bool = false) {
+pub view FileName(file: Download) {
+  "{file.picture.title} " <Stars picture={file.picture}/>
+}
+
+pub view FileDetail(file: Download, title: view()) {
   <header class="of-{file.picture.satellite.name}">
-    <h2 tabindex="-1" autofocus={takes_focus}>
-      "{file.picture.title} " <Stars picture={file.picture}/>
-    </h2>
+    title()
     <p>
       if file.pieces.is_complete() { "Home from " } else { "On board " } <b class="own">
         {file.picture.satellite.title}

@@ -1,7 +1,8 @@
 // A closer look at any file.
 import widgets/dialog
 import ../state/shift
-import ./downlink { FileDetail }
+import ./dialog_title { DialogTitle }
+import ./downlink { FileDetail, FileName }
 
 var opened: Int? = none
 
@@ -12,8 +13,9 @@ pub view FileDialog() {
   if @opened is some(id) and shift.file(id) is some(file) {
     <dialog.Dialog aria-label={file.picture.title} on.close={close()}>
       <div class="panel">
-        // The focus starts on the title, so that it is in view, and a held key requests nothing.
-        <FileDetail file={file} takes_focus/>
+        <FileDetail file={file}>
+          view title() { <DialogTitle><FileName file={file}/></DialogTitle> }
+        </FileDetail>
         <button on.click={close()}>"Close"</button>
       </div>
     </dialog.Dialog>

@@ -1,4 +1,3 @@
-h2 { outline: none; }
 .choices { display: grid; gap: 0.25rem; margin-block: 0.75rem 0; padding: 0; list-style: none; }
 .choices li { margin: 0; }
 

@@ -4,6 +4,7 @@ import ../rules/handovers { Handover }
 import ../rules/orbit { Pass }
 import ../state/choosing
 import ../state/shift
+import ./dialog_title { DialogTitle }
 import ./gain { Gain }
 
 pub view HandoverList(pass: Pass) {
@@ -13,8 +14,7 @@ pub view HandoverList(pass: Pass) {
   live best = handovers.best(@gains)
 
   <Dialog aria-label={@title} on.close={choosing.close()}>
-    // The focus starts here, so that a key that is still held down chooses nothing.
-    <h2 tabindex="-1" autofocus>{@title}</h2>
+    <DialogTitle>{@title}</DialogTitle>
     <ul class="choices">
       for place, choice in @choices key place {
         <li>

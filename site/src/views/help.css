@@ -1,2 +1,1 @@
-h2 { outline: none; }
 ul { display: grid; gap: 0.4rem; padding-left: 1.1rem; }

@@ -2,10 +2,11 @@
 import widgets/dialog { Dialog }
 import widgets/shortcuts
 import ../state/commands
+import ./dialog_title { DialogTitle }
 
 pub view Help() {
   <Dialog aria-label="How it works" on.close={commands.show_help(false)}>
-    <h2 tabindex="-1" autofocus>"The night shift at Cape Tern"</h2>
+    <DialogTitle>"The night shift at Cape Tern"</DialogTitle>
     <p>
       "Five satellites keep taking pictures, and you have one dish. A picture that gets home adds "
       "its stars to your score. One that finds its recorder full is lost, and costs its stars."

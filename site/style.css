@@ -30,8 +30,8 @@
 .console { max-width: 1640px; margin: 0 auto; padding: 0 0.75rem 4.5rem; }
 .toasts { --toasts-inset: auto 1rem 4rem auto; }
 
-/* Alarms show above a dialog, and a pile of them would hide its title. The newest is first. */
-:root:has(:modal) .toast:not(:first-child) { display: none; }
+/* Alarms move into an open dialog, where a pile of them would hide its title. The newest is first. */
+:modal .toast:not(:first-child) { display: none; }
 
 dt { font-size: 0.72rem; color: var(--muted-foreground); white-space: nowrap; }
 dd { margin: 0; font-family: var(--figures); font-weight: 600; }

@@ -141,3 +141,18 @@ test "on any screen, whatever opens over the page opens at its title" with Darkr
     tab.press("escape")
   }
 }
+
+test "only the newest alarm shows above a dialog, and the rest come back when it closes"
+    with Darkroom = NoPaint {} {
+  set_time_limit(120s)
+  tab = open_at(1000)
+  while not time_on(tab).starts_with("03:29") { tab.press("n") }
+  for presses in ways_to_a_dialog {
+    alarms = tab.texts(css(".toast"))
+    for button in presses { tab.press_in(button, "enter") }
+    expect alarms.size == 5 and alarms[0].contains("Point Verity")
+    expect tab.texts(css(".toast")) == alarms[..1]
+    tab.press("escape")
+    expect tab.texts(css(".toast")) == alarms
+  }
+}

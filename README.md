@@ -80,9 +80,9 @@ A file is ready for a repeat request when it has missing pieces, and none that a
 requested. A request reaches only the satellite that the dish is serving. The station requests each of
 that satellite's ready files when the dish locks on, and once a minute after that.
 
-**Request now**, in a file's panel, sends the request at once, even while the clock is paused. The file
-keeps its place in the queue, and the automatic requests keep their times. The log gets two lines, one
-for your order and then one for the request.
+A file with missing pieces has a **Request now** button in its panel. It sends the request at once, even
+while the clock is paused. The file keeps its place in the queue, and the automatic requests keep their
+times. The log gets two lines, one for your order and then one for the request.
 
 When the file isn't ready or its satellite can't be reached, the button is disabled and says why. It
 stops working as soon as the dish is jammed or the satellite sets. After a Give, it works until the
